@@ -1,0 +1,22 @@
+# Notes
+
+## Open questions about the spec
+- **How much damage do the leftover half cycles do?** The spec doesn't say. The usual answer, half
+  a cycle each, breaks its rule about gauges that ran longer: `0 100 -100 0` recorded twice would
+  show 30% more damage per hour than recorded once, on a curve of slope 3. So the histograms show
+  the half cycles as they are, but for damage they're closed into whole cycles, as if the record
+  began again where it ends. A short record that only drifts is then charged for the way back too.
+- **Can a location have several gauges or records?** Taken as no. One file is one gauge at one
+  location, and the file's name names both, so even a file that can't be opened has a location.
+- **Is a location ranked when the counters disagree about it?** Taken as no: it's unassessed.
+- **Is a record whose stress never changes healthy?** Taken as no, since a dead gauge writes the
+  same thing: it's unassessed.
+
+## Rules that must always hold
+1. The old and new counters agree in every bin, in full cycles and in half cycles.
+2. If they ever differ, I'm shown every bin that differs, and the gauge that it came from.
+3. No swing in the stress is lost or counted twice.
+4. A location never ranks higher just because its gauge ran longer.
+5. A location with an unreadable record or a nonsensical damage value is unassessed. It never
+   passes for a healthy one.
+6. Every location that I name is in the report, and more damage per hour always ranks higher.
