@@ -1,0 +1,55 @@
+fn parse(contents: [u8]) -> Record {
+  var parser = Parser.new()
+  for line in contents.split('\n') { parser.add_line(line) }
+  parser.finish()
+}
+
+fn with_sample(sample: Str) -> Text { "curve: plate\nhertz: 1\n0\n{sample}\nend: 2" }
+
+const whole = "# Girder 2\ncurve: plate\nhertz: 62.5\n\n 12.5 \n# Rain began.\n-3\n1e2\nend: 3"
+
+expect parse(whole)
+  == Record { curve: "plate", sample_rate: 62_500, samples: [12_500, -3000, 100_000] }
+
+test "a stress is rounded to the nearest kilopascal" {
+  expect parse(with_sample("1.00049")).samples[1] == 1000
+  expect parse(with_sample("-1.00051")).samples[1] == -1001
+}
+
+test "any stress reads back as it was written" (stress: Stress) {
+  expect parse(with_sample(Thousandths.units(stress).text())).samples == [0, stress]
+}
+
+test "a sample that isn't a stress is refused" {
+  sample = each("NaN", "inf", "1e999", "10000.001", "-10000.001", "1,5", "1 2", "ERR", "hertz: 2")
+  expect parse(with_sample(sample)) fails BadRecord { line_number: 4, problem: :not_a_stress }
+}
+
+test "a sample rate that isn't one is refused" {
+  hertz = each("", "0", "-1", "0.0015", "100000.001", "fast")
+  expect parse("curve: plate\nhertz: {hertz}\n0\n1\nend: 2") fails BadRecord {
+    line_number: 2,
+    problem: :no_sample_rate,
+  }
+}
+
+expect parse("hertz: 1\n0\n1\nend: 2") fails BadRecord { line_number: 1, problem: :no_curve }
+expect parse(with_sample("")) fails BadRecord { line_number: 5, problem: :wrong_count }
+expect parse(with_sample("1\n2")) fails BadRecord { line_number: 6, problem: :wrong_count }
+expect parse("{whole}\n4") fails BadRecord { line_number: 10, problem: :text_after_end }
+
+expect parse("curve: plate\nhertz: 1\n5\nend: 1") fails BadRecord {
+  line_number: 4,
+  problem: :too_few_samples,
+}
+
+test "a record that's cut short anywhere is refused" {
+  expect parse(whole.bytes[..each(0..whole.size)]) fails BadRecord { .. }
+}
+
+test "a damaged byte never changes the number of samples unnoticed" (position: u16, byte: u8) {
+  var contents = copy whole.bytes
+  contents[Int(position) % whole.size] = byte
+  record = parse(contents) catch _ { return }
+  expect record.samples.size == 3
+}
