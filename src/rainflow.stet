@@ -1,0 +1,118 @@
+// The new rainflow counter. It looks at four points at a time where the old one looks at three,
+// and breaks ties so that both give the counts of ASTM E1049.
+import ./units { Range, Stress }
+
+// Each step from one leftover point to the next is a half cycle.
+pub data Cycles { full: List<Range>, leftover: List<Stress> }
+
+// How far the stress moves in all, up and down.
+spec fn travel(points: [Stress]) -> Int {
+  n = points.size
+  if n < 2 {
+    0
+  } else {
+    travel(points[..n - 1]) + (Int(points[n - 1]) - points[n - 2]).abs()
+  }
+}
+
+// The stress changes at every step, and changes direction at every point between the two ends.
+spec fn zigzags(points: [Stress]) -> Bool {
+  (every i in 1..points.size { points[i - 1] != points[i] }) and every i in 2..points.size {
+    (points[i - 2] < points[i - 1]) == (points[i - 1] > points[i])
+  }
+}
+
+fn distance(a: Stress, b: Stress) -> Range { max(a, b) - min(a, b) }
+
+// The first and last samples count too, and a level stretch counts once.
+fn peaks_and_valleys(samples: [Stress]) -> List<Stress> {
+  claim zigzags(result)
+  claim travel(result) == travel(samples)
+
+  var points = List<Stress>()
+  for at, sample in samples {
+    invariant zigzags(points) and points.last() == samples[..at].last()
+    invariant travel(points) == travel(samples[..at])
+
+    if points.last() == sample { continue }
+    n = points.size
+    keeps_direction = n >= 2 and (points[n - 2] < points[n - 1]) == (points[n - 1] < sample)
+    if keeps_direction { points[n - 1] = sample } else { points.push(sample) }
+  }
+
+  points
+}
+
+// Whether the swing from b to c is a full cycle inside the one from a to d. The first test is
+// strict, because the standard counts equal swings at the start of a record as half cycles.
+fn encloses(a: Stress, b: Stress, c: Stress, d: Stress) -> Bool {
+  distance(a, b) > distance(b, c) and distance(b, c) <= distance(c, d)
+}
+
+pub fn count(samples: [Stress]) -> Cycles {
+  // **No swing is lost or counted twice.** A full cycle goes there and back.
+  claim 2 * result.full.sum() + travel(result.leftover) == travel(samples)
+
+  // No full cycle is left among the half cycles.
+  claim zigzags(result.leftover) and has_no_full_cycle(result.leftover)
+
+  points = peaks_and_valleys(samples)
+  var full = List<Range>(), stack = List<Stress>()
+  for at, point in points {
+    invariant zigzags(stack) and has_no_full_cycle(stack)
+    invariant stack.last() == points[..at].last() and (stack.size >= 2) == (at >= 2)
+    invariant if at >= 2 {
+      (stack[stack.size - 2] < points[at - 1]) == (points[at - 2] < points[at - 1])
+    }
+
+    invariant 2 * full.sum() + travel(stack) == travel(points[..at])
+
+    push_point(edit stack, edit full, point)
+  }
+
+  Cycles { full, leftover: stack }
+}
+
+spec fn has_no_full_cycle(points: [Stress]) -> Bool {
+  every i in 3..points.size {
+    not encloses(points[i - 3], points[i - 2], points[i - 1], points[i])
+  }
+}
+
+// Takes each cycle that the new point completes off the stack, and then puts the point on it.
+fn push_point(edit stack: List<Stress>, edit full: List<Range>, point: Stress) {
+  proved require zigzags(stack + [point]) and has_no_full_cycle(stack)
+  claim zigzags(stack) and has_no_full_cycle(stack) and stack.last() == point
+  claim (stack.size >= 2) == (old stack.size >= 1)
+  claim if (old stack).last() is some(top) { (stack[stack.size - 2] < point) == (top < point) }
+  claim 2 * full.sum() + travel(stack) == 2 * (old full).sum() + travel(old stack + [point])
+
+  while stack is [.., a, b, c] and encloses(a, b, c, point) {
+    invariant zigzags(stack + [point]) and has_no_full_cycle(stack)
+    invariant stack.is_empty() == (old stack).is_empty()
+    invariant if (old stack).last() is some(top) {
+      (stack[stack.size - 1] < point) == (top < point)
+    }
+
+    invariant 2 * full.sum() + travel(stack + [point])
+      == 2 * (old full).sum() + travel(old stack + [point])
+
+    full.push(distance(b, c))
+    stack.truncate(stack.size - 2)
+  }
+
+  stack.push(point)
+}
+
+pub fn Cycles.half(self) -> List<Range> {
+  claim result.sum() == travel(@leftover)
+
+  var ranges = List<Range>()
+  for i in 1..@leftover.size {
+    invariant ranges.sum() == travel(@leftover.first_items(i))
+
+    ranges.push(distance(@leftover[i - 1], @leftover[i]))
+  }
+
+  ranges
+}
