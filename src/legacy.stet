@@ -1,8 +1,7 @@
 // The office's C module, which is in legacy/. The glue in legacy.c answers this port.
 import glue
+import ./histogram { Bin }
 import ./units { BinWidth, Range, Stress }
-
-pub data Bin { full: Size = 0, half: Size = 0 }
 
 pub data UnknownCurve {}
 
