@@ -1,0 +1,61 @@
+// Adds up fatigue damage by Miner's rule, from the C module's curves.
+import ./legacy { Legacy }
+import ./rainflow { Cycles }
+import ./units { Range }
+
+// Damage is a whole number of tiny parts of a detail's life. Floats would round a long record's
+// sum differently from a short one's, and that could decide which of the two ranks higher.
+pub type Damage = i128 where it >= 0
+
+const parts_per_life = 1e18
+
+pub fn in_lives(damage: Damage) -> F64 { F64(damage) / parts_per_life }
+
+pub type Nonsense =
+  | impossible(range: Range, value: F64)
+  | less_than_smaller_range(range: Range, value: F64)
+
+// The values are a curve's damage per cycle, for ranges in rising order.
+fn find_nonsense(ranges: [Range], values: [F64]) -> Nonsense? {
+  require ranges.size == values.size
+  claim (result is none)
+    == ((every value in values { not value.is_nan() and value >= 0.0 and value <= 1.0 })
+      and every i in 1..values.size { values[i - 1] <= values[i] })
+
+  for i, value in values {
+    if not (0.0 <= value <= 1.0) { return :impossible(ranges[i], value) }
+
+    // This catches a zero for a range that's off the curve, which would look healthy.
+    if i > 0 and value < values[i - 1] { return :less_than_smaller_range(ranges[i], value) }
+  }
+
+  none
+}
+
+// This rounds up, so that a little damage never becomes none.
+fn half_cycle_damage(value: F64) -> Damage {
+  (value * parts_per_life / 2.0).ceil().to_int() else panic("the value is between 0 and 1")
+}
+
+// How many half cycles there are of each range, where a full cycle is two.
+fn halves_by_range(cycles: Cycles) -> Map<Range, Int> {
+  var halves = Map<Range, Int>()
+  for range in cycles.full { halves.get_or_insert(range, 0) += 2 }
+  for range in cycles.half() { halves.get_or_insert(range, 0) += 1 }
+  halves
+}
+
+// Each cycle is looked up by its own range, so the width of the bins can't change the damage.
+pub fn total(curve: Str, cycles: Cycles) -> Damage {
+  // **Nonsense is never added up.**
+  claim if succeeds { find_nonsense returned none }
+
+  halves = halves_by_range(cycles)
+  ranges = halves.keys().sorted()
+  values = Legacy.damage_per_cycle(curve, ranges)
+  if find_nonsense(ranges, values) is some(nonsense) { fail nonsense }
+
+  var sum: Damage = 0
+  for i, range in ranges { sum += half_cycle_damage(values[i]) * i128(halves[range]) }
+  sum
+}
