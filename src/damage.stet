@@ -1,7 +1,7 @@
 // Adds up fatigue damage by Miner's rule, from the C module's curves.
 import ./legacy { Legacy }
 import ./rainflow { Cycles }
-import ./units { Range }
+import ./units { Millihertz, Range }
 
 // Damage is a whole number of tiny parts of a detail's life. Floats would round a long record's
 // sum differently from a short one's, and that could decide which of the two ranks higher.
@@ -58,4 +58,31 @@ pub fn total(curve: Str, cycles: Cycles) -> Damage {
   var sum: Damage = 0
   for i, range in ranges { sum += half_cycle_damage(values[i]) * i128(halves[range]) }
   sum
+}
+
+// Each sample stands for one interval of the gauge's clock. The answer is rounded up.
+pub fn per_hour(damage: Damage, sample_count: Size, sample_rate: Millihertz) -> Damage {
+  require sample_count > 0
+
+  // The record lasts sample_count * 1000 / sample_rate seconds.
+  claim (result - 1) * sample_count * 1000 < damage * sample_rate * 3600
+  claim result * sample_count * 1000 >= damage * sample_rate * 3600
+
+  divisor = i128(sample_count) * 1000
+  (damage * sample_rate * 3600 + divisor - 1) / divisor
+}
+
+// **Running longer gains nothing.** If a record's damage has grown no faster than its length, its
+// damage per hour hasn't risen.
+pub proof fn length_gains_nothing(
+  short_damage: Damage,
+  short_count: Size,
+  long_damage: Damage,
+  long_count: Size,
+  sample_rate: Millihertz,
+) {
+  require short_count > 0, long_count > 0
+  require long_damage * short_count <= short_damage * long_count
+  claim per_hour(long_damage, long_count, sample_rate)
+    <= per_hour(short_damage, short_count, sample_rate)
 }

@@ -41,3 +41,11 @@ test "no curve is nonsense anywhere along its length" {
   ranges = List.filled_by(highest * 1000 + 1, kpa => Range(kpa))
   expect find_nonsense(ranges, Legacy.damage_per_cycle(curve, ranges)) is none
 }
+
+test "damage per hour" {
+  expect per_hour(500, 180_000, 50_000) == 500  // an hour at 50 Hz
+  expect per_hour(500, 90_000, 50_000) == 1000
+  expect per_hour(500, 720, 100) == 250  // two hours at 0.1 Hz
+  expect per_hour(1, 1_000_000_000, 1) == 1
+  expect per_hour(0, 2, 100_000_000) == 0
+}

@@ -116,3 +116,38 @@ pub fn Cycles.half(self) -> List<Range> {
 
   ranges
 }
+
+// Returns the cycles in each pass of a record that begins again whenever it ends. The leftover
+// half cycles then pair up into whole ones. Damage is taken from these, since a record's own half
+// cycles do less than they would in the middle of a longer record of the same traffic.
+pub fn Cycles.repeating(self) -> Cycles {
+  require not @leftover.is_empty()
+
+  // The only swing that's added is the step from the last sample back to the first.
+  claim 2 * result.full.sum() + travel(result.leftover)
+    == 2 * @full.sum() + travel(@leftover + [@leftover[0]])
+
+  // A lap from the highest point back to itself leaves no swing open.
+  highest = @leftover.find_max_by(point => point) else panic("there's a leftover point")
+  lap = @leftover[highest..] + @leftover[..highest + 1]
+  proof travel_of_lap(@leftover, highest)
+  closed = count(lap)
+  Cycles { full: @full + closed.full, leftover: closed.leftover }
+}
+
+proof fn travel_of_joined(first: [Stress], second: [Stress]) {
+  require not first.is_empty(), not second.is_empty()
+  claim travel(first + second)
+    == travel(first) + (Int(second[0]) - first[first.size - 1]).abs() + travel(second)
+
+  if second.size > 1 { travel_of_joined(first, second[..second.size - 1]) }
+}
+
+// A lap is as long wherever it starts.
+proof fn travel_of_lap(points: [Stress], start: Size) {
+  require start < points.size
+  claim travel(points[start..] + points[..start + 1]) == travel(points + [points[0]])
+
+  travel_of_joined(points[start..], points[..start + 1])
+  if start > 0 { travel_of_joined(points[..start], points[start..]) }
+}

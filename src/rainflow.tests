@@ -20,3 +20,27 @@ test "one large swing completes all the cycles of a vibration that died away" {
 }
 
 expect count([-10_000_000, 10_000_000]).half() == [20_000_000]
+
+// Lists each cycle's range once for each of its halves.
+fn halves_when_repeating(samples: [Stress]) -> List<Range> {
+  cycles = count(samples).repeating()
+  (cycles.full + cycles.full + cycles.half()).sorted()
+}
+
+test "the worked example for a repeating history in ASTM E1049" {
+  expect halves_when_repeating([-2, 1, -3, 5, -1, 3, -4, 4, -2]) == [3, 3, 4, 4, 7, 7, 9, 9]
+}
+
+test "a drift is closed by the way back" { expect halves_when_repeating([0, 3, 7]) == [7, 7] }
+
+test "each pass of any short signal adds the same whole cycles, wherever the record starts" {
+  for size in 1..=7 {
+    for code in 0..Int(4).pow(size) {
+      samples = List.filled_by(size, at => Stress((code >> (2 * at)) % 4))
+      once = halves_when_repeating(samples)
+      expect once.chunks(2).all(pair => pair is [a, b] and a == b)
+      expect halves_when_repeating(samples + samples + samples) == (once + once + once).sorted()
+      expect halves_when_repeating(samples[1..] + samples[..1]) == once
+    }
+  }
+}

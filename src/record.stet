@@ -1,9 +1,7 @@
 // Reads a gauge's record, a line at a time. README.md gives the layout.
-import ./units { Stress, kpa_per_mpa, max_stress }
+import ./units { Millihertz, Stress, kpa_per_mpa, max_stress }
 
 type Thousandths = Decimal(3)
-
-pub type Millihertz = Int where 1 <= it <= 100_000_000
 
 pub data Record { curve: Text, sample_rate: Millihertz, samples: List<Stress> }
   where samples.size >= 2

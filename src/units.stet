@@ -11,3 +11,6 @@ pub type Stress = i32 where -max_stress <= it <= max_stress
 pub type Range = i32 where 0 <= it <= 2 * max_stress
 
 pub type BinWidth = i32 where 1 <= it <= 2 * max_stress
+
+// A gauge's sample rate.
+pub type Millihertz = Int where 1 <= it <= 100_000_000
