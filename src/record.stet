@@ -1,4 +1,5 @@
 // Reads a gauge's record, a line at a time. README.md gives the layout.
+import io
 import ./units { Millihertz, Stress, kpa_per_mpa, max_stress }
 
 type Thousandths = Decimal(3)
@@ -20,15 +21,13 @@ pub data BadRecord { line_number: Int, problem: Problem }
 
 type Expected = curve | sample_rate | sample_or_end | nothing
 
-pub type Parser {
+type Parser {
   expected: Expected = :curve,
   line_number: Int = 0,
   curve: Text = "",
   sample_rate: Millihertz? = none,
   samples: List<Stress> = [],
 }
-
-pub fn Parser.new() -> Parser { Parser {} }
 
 // Returns the value in a line such as `curve: plate`.
 fn value_of(line: [u8], label: Str) -> Str? { (try line.strip_prefix(label)).trim().utf8() }
@@ -47,7 +46,7 @@ fn Parser.refusal(self, problem: Problem) -> BadRecord {
   BadRecord { line_number: @line_number, problem }
 }
 
-pub fn Parser.add_line(edit self, raw_line: [u8]) {
+fn Parser.add_line(edit self, raw_line: [u8]) {
   @line_number += 1
   line = raw_line.trim()
   if line.is_empty() or line.starts_with("#") { return }
@@ -72,8 +71,14 @@ pub fn Parser.add_line(edit self, raw_line: [u8]) {
   }
 }
 
-pub fn Parser.finish(take self) -> Record {
+fn Parser.finish(take self) -> Record {
   if @expected is not :nothing { fail @refusal(:no_end) }
   sample_rate = @sample_rate else panic("the sample rate comes before the end")
   Record { curve: take @curve, sample_rate, samples: take @samples }
+}
+
+pub fn load(path: Path) -> Record {
+  var parser = Parser {}
+  io.reader(path).each_line(line => parser.add_line(line))
+  parser.finish()
 }

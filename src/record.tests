@@ -1,5 +1,5 @@
 fn parse(contents: [u8]) -> Record {
-  var parser = Parser.new()
+  var parser = Parser {}
   for line in contents.split('\n') { parser.add_line(line) }
   parser.finish()
 }

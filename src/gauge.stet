@@ -1,0 +1,80 @@
+// Takes one gauge's record through both counters and the curves, to a verdict on its location.
+import glue
+import io
+import ./damage { Damage, Nonsense }
+import ./histogram { Row }
+import ./legacy { Legacy, UnknownCurve }
+import ./rainflow { Cycles }
+import ./record { BadRecord, Record }
+import ./units { BinWidth }
+
+pub type Reason =
+  | unreadable(io.Error)
+  | bad_record(BadRecord)
+  | old_counter_failed(message: Text)
+  | counters_disagree
+  | never_changes
+  | unknown_curve(name: Text)
+  | nonsense(Nonsense)
+
+pub data Estimate { curve: Text, hours: F64, damage: Damage, per_hour: Damage }
+
+// An unassessed location has no damage figure, so nothing can mistake it for a low one.
+pub type Verdict = assessed(Estimate) | unassessed(Reason)
+
+// There are no rows if the counters had nothing to count, or couldn't both run.
+pub data Gauge { name: Text, rows: List<Row>, verdict: Verdict }
+
+pub fn examine(take name: Text, path: Path, width: BinWidth) -> Gauge {
+  claim result.name == old name
+
+  // **An unreadable record never passes for a healthy one.**
+  claim if result.verdict is :assessed(_) { record.load returned _ }
+
+  loaded = record.load(path) catch e {
+    reason: Reason = match e {
+      io.Error(error) => :unreadable(error)
+      BadRecord(bad) => :bad_record(bad)
+    }
+
+    return Gauge { name, rows: [], verdict: :unassessed(reason) }
+  }
+
+  assess(name, loaded, width)
+}
+
+fn assess(take name: Text, recorded: Record, width: BinWidth) -> Gauge {
+  claim result.name == old name
+
+  // **Nor does one that the counters disagree on, or whose damage is nonsense.**
+  claim if result.verdict is :assessed(_) { not result.rows.any(row => row.differs()) }
+  claim if result.verdict is :assessed(_) { Legacy.rainflow returned _ and damage.total returned _ }
+
+  old_bins = Legacy.rainflow(recorded.samples, width) catch glue.LibraryError(e) {
+    return Gauge { name, rows: [], verdict: :unassessed(:old_counter_failed(e.message)) }
+  }
+
+  cycles = rainflow.count(recorded.samples)
+  rows = histogram.compare(old_bins, histogram.of(cycles.full, cycles.half(), width))
+  verdict = judge(recorded, cycles, rows)
+  Gauge { name, rows, verdict }
+}
+
+fn judge(recorded: Record, cycles: Cycles, rows: [Row]) -> Verdict {
+  if rows.any(row => row.differs()) { return :unassessed(:counters_disagree) }
+  if rows.is_empty() { return :unassessed(:never_changes) }
+
+  total = damage.total(recorded.curve, cycles.repeating()) catch e {
+    return match e {
+      UnknownCurve(_) => :unassessed(:unknown_curve(recorded.curve))
+      Nonsense(nonsense) => :unassessed(:nonsense(nonsense))
+    }
+  }
+
+  :assessed(Estimate {
+    curve: recorded.curve,
+    hours: F64(recorded.samples.size) * 1000.0 / F64(recorded.sample_rate) / 3600.0,
+    damage: total,
+    per_hour: damage.per_hour(total, recorded.samples.size, recorded.sample_rate),
+  })
+}

@@ -1,0 +1,61 @@
+import ./histogram { Bin }
+import ./units { Stress }
+
+fn verdict_on(samples: [Stress], curve: Str = "bolted", hertz: Int = 1) -> Verdict {
+  assess("g", Record { curve, sample_rate: hertz * 1000, samples }, 100_000).verdict
+}
+
+fn damage_per_hour(samples: [Stress], hertz: Int = 1) -> Damage {
+  :assessed(estimate) = verdict_on(samples, hertz: hertz) else panic("it should be assessed")
+  estimate.per_hour
+}
+
+fn repeated(samples: [Stress], times: Size) -> List<Stress> {
+  List.filled_by(samples.size * times, at => samples[at % samples.size])
+}
+
+test "a 100 MPa cycle every two seconds uses 1,800 of the bolted curve's 2 million in an hour" {
+  :assessed(estimate) = verdict_on(repeated([0, 100_000], 900)) else panic("it should be assessed")
+  expect estimate.hours == 0.5
+  expect damage.in_lives(estimate.damage).is_near(900.0 / 2e6, 1e-14)
+  expect damage.in_lives(estimate.per_hour).is_near(1800.0 / 2e6, 1e-14)
+}
+
+// Counting each leftover half cycle as a half would fail this test.
+test "recording a swing for longer doesn't raise its damage per hour" {
+  swing: List<Stress> = [0, 100_000, -100_000, 0]
+  expect damage_per_hour(repeated(swing, each(2, 3, 1000))) == damage_per_hour(swing)
+}
+
+type OnCurve = Int where -300 <= it <= 300
+type Times = Int where 2 <= it <= 20
+
+test "the same traffic has exactly the same damage per hour, however long or fast it's recorded" (
+  mpa: List<OnCurve>,
+  times: Times,
+) {
+  // The last two keep it from being flat.
+  samples = mpa.map(value => Stress(value * 1000)) + [1, 2]
+  once = damage_per_hour(samples)
+  expect damage_per_hour(repeated(samples, times)) == once
+  expect damage_per_hour(samples.flat_map(sample => List.filled(times, sample)), hertz: times)
+    == once
+  expect damage_per_hour(samples + List.filled(times, Stress(2))) <= once
+}
+
+expect verdict_on([5, 5, 5]) is :unassessed(:never_changes)
+expect verdict_on([0, 1], curve: "riveted") == :unassessed(:unknown_curve("riveted"))
+expect verdict_on([0, 9_999_000, 0]) is :unassessed(:nonsense(_))
+expect damage_per_hour([0, 1]) == 0
+
+test "a location is unassessed if the old counter differs in any way" {
+  Legacy.rainflow.answer_next(
+    each([], [Bin { half: 1 }], [Bin { full: 1 }], [Bin { half: 2 }, Bin { half: 1 }])
+  )
+  expect verdict_on([0, 1, 0]) is :unassessed(:counters_disagree)
+}
+
+test "a location is unassessed if the old counter fails" {
+  Legacy.rainflow.answer_next(glue.LibraryError { message: "no memory" })
+  expect verdict_on([0, 1, 0]) == :unassessed(:old_counter_failed("no memory"))
+}
