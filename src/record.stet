@@ -1,8 +1,6 @@
 // Reads a gauge's record, a line at a time. README.md gives the layout.
 import io
-import ./units { Millihertz, Stress, kpa_per_mpa, max_stress }
-
-type Thousandths = Decimal(3)
+import ./units { Millihertz, Stress, Thousandths, kpa_per_mpa, max_stress }
 
 pub data Record { curve: Text, sample_rate: Millihertz, samples: List<Stress> }
   where samples.size >= 2

@@ -14,3 +14,6 @@ pub type BinWidth = i32 where 1 <= it <= 2 * max_stress
 
 // A gauge's sample rate.
 pub type Millihertz = Int where 1 <= it <= 100_000_000
+
+// MPa or hertz as people write them. Its units are then kilopascals or millihertz.
+pub type Thousandths = Decimal(3)
