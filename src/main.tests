@@ -29,6 +29,10 @@ test "the two histograms are printed side by side" with scenarios {
         The counters agree in every bin.
         Damage: 4.616e-06 in 0.0025 h
 
+        Locations by damage per hour, worst first
+        Rank  Location  Curve    Hours     Damage   Per hour
+           1  astm      bolted  0.0025  4.616e-06  1.846e-03
+
         """,
     }
   })
@@ -69,6 +73,40 @@ test "a location that can't be assessed says why, and the others go on" with sce
     expect result.stdout.contains("UNASSESSED: {reason}")
     expect result.stdout.contains("UNASSESSED: can't read \"missing\": no such file or folder")
     expect result.stdout.count("Damage: ") == 1
+  })
+}
+
+fn summary(arguments: Str) -> Text {
+  run_command(arguments).stdout
+    .split_text("\n\n")
+    .filter(part => not part.starts_with("Gauge"))
+    .join("\n\n")
+}
+
+test "locations are ranked by damage per hour, below those that are unassessed" with scenarios {
+  with_tool(() => {
+    write_file("long", record_of("0 100 ".repeat(1800).trim()))
+    write_file("weak", record_of("0 100", curve: "coverplate"))
+    write_file("calm", record_of("0 1"))
+    expect summary("calm swing missing long weak") == """
+      UNASSESSED, and not known to be healthy
+        missing: can't read "missing": no such file or folder
+
+      Locations by damage per hour, worst first
+      Rank  Location  Curve           Hours     Damage   Per hour
+         1  weak      coverplate  0.0005556  4.000e-06  7.200e-03
+         2  swing     bolted      0.0005556  5.000e-07  9.000e-04
+         2  long      bolted              1  9.000e-04  9.000e-04
+         4  calm      bolted      0.0005556  0.000e+00  0.000e+00
+
+      """
+    expect summary("missing").ends_with("No location could be ranked.\n")
+  })
+}
+
+test "the width of the bins doesn't change the ranking" with scenarios {
+  with_tool(() => {
+    expect summary("astm swing --bin-width 0.1") == summary("astm swing --bin-width 1000")
   })
 }
 

@@ -4,6 +4,7 @@ import unicode
 import ./damage { Damage }
 import ./gauge { Estimate, Gauge, Reason }
 import ./histogram { Row }
+import ./ranking { Place }
 import ./units { BinWidth, Thousandths }
 
 fn mpa(kpa: Int) -> Text { Thousandths.units(kpa).text().without_trailing_zeros() }
@@ -49,7 +50,7 @@ fn histogram_table(name: Str, rows: [Row], width: BinWidth) -> Text {
   unicode.format_table(cells, List.filled(6, unicode.Align.right))
 }
 
-pub fn section(examined: Gauge, width: BinWidth) -> Text {
+fn section(examined: Gauge, width: BinWidth) -> Text {
   var text = "Gauge {printf.replace_control_chars(examined.name)}\n"
   if not examined.rows.is_empty() {
     text.add(histogram_table(examined.name, examined.rows, width))
@@ -69,4 +70,42 @@ pub fn section(examined: Gauge, width: BinWidth) -> Text {
   })
 
   text
+}
+
+fn unassessed_list(gauges: [Gauge]) -> Text {
+  var lines = ""
+  for examined in gauges {
+    if examined.verdict is :unassessed(reason) {
+      lines.add("  {printf.replace_control_chars(examined.name)}: {explain(reason)}\n")
+    }
+  }
+
+  if lines.is_empty() { "" } else { "UNASSESSED, and not known to be healthy\n{lines}\n" }
+}
+
+fn ranking_table(places: [Place]) -> Text {
+  if places.is_empty() { return "No location could be ranked.\n" }
+
+  var cells: List<List<Text>> = [["Rank", "Location", "Curve", "Hours", "Damage", "Per hour"]]
+  for place in places {
+    estimate = place.estimate
+    cells.push([
+      "{place.rank}",
+      place.name,
+      estimate.curve,
+      hours(estimate),
+      lives(estimate.damage),
+      lives(estimate.per_hour),
+    ])
+  }
+
+  "Locations by damage per hour, worst first\n"
+    + unicode.format_table(cells, [:right, :left, :left, :right, :right, :right])
+}
+
+// The unassessed locations go above the ranking, since its foot is where the healthy ones are.
+pub fn whole(gauges: [Gauge], width: BinWidth) -> Text {
+  var text = ""
+  for examined in gauges { text.add("{section(examined, width)}\n") }
+  text + unassessed_list(gauges) + ranking_table(ranking.rank(gauges))
 }

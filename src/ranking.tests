@@ -1,0 +1,21 @@
+import ./damage { Damage }
+
+fn assessed(name: Str, per_hour: Damage, hours: Size = 1) -> Gauge {
+  estimate = Estimate { curve: "plate", hours: F64(hours), damage: per_hour * hours, per_hour }
+  Gauge { name, rows: [], verdict: :assessed(estimate) }
+}
+
+test "the worst comes first, ties share a rank, and the unassessed have none" {
+  places = rank([
+    assessed("idle", 0),
+    assessed("short", 5),
+    Gauge { name: "dead", rows: [], verdict: :unassessed(:never_changes) },
+    assessed("long", 5, hours: 1000),
+    assessed("worst", 6),
+  ])
+
+  expect places.map(place => "{place.rank} {place.name}")
+    == ["1 worst", "2 short", "2 long", "4 idle"]
+}
+
+expect rank([]).is_empty()
