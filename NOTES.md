@@ -20,3 +20,17 @@
 5. A location with an unreadable record or a nonsensical damage value is unassessed. It never
    passes for a healthy one.
 6. Every location that I name is in the report, and more damage per hour always ranks higher.
+
+## Other rules
+- Stresses are rounded to the nearest 0.001 MPa before either counter sees them.
+- Cycles are counted as in ASTM E1049. The first and last samples count as peaks or valleys, and
+  equal swings at the start of a record are half cycles.
+- A bin includes its lower edge. Bins that are empty in both histograms aren't printed.
+- Damage is looked up for each cycle's own range, so the width of the bins never changes it.
+- A damage value is nonsensical if it isn't a number from 0 to 1, or is less than a smaller range's
+  in the same record. The C module gives -1 for a range past the end of its curve.
+- A total above 1 isn't nonsense: that location is ranked, so that it comes out near the top.
+- A location is also unassessed if its curve doesn't exist, or the old counter reports an error. If
+  the C module crashes, the run ends with no report.
+- A record lasts its number of samples divided by its sample rate.
+- Locations with exactly equal damage per hour share a rank, and stay in the order given.
