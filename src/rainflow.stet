@@ -32,6 +32,8 @@ fn peaks_and_valleys(samples: [Stress]) -> List<Stress> {
   var points = List<Stress>()
   for at, sample in samples {
     invariant zigzags(points) and points.last() == samples[..at].last()
+
+    // Dropping a point on a slope or a level stretch doesn't shorten the way.
     invariant travel(points) == travel(samples[..at])
 
     if points.last() == sample { continue }
@@ -59,12 +61,7 @@ pub fn count(samples: [Stress]) -> Cycles {
   points = peaks_and_valleys(samples)
   var full = List<Range>(), stack = List<Stress>()
   for at, point in points {
-    invariant zigzags(stack) and has_no_full_cycle(stack)
     invariant stack.last() == points[..at].last() and (stack.size >= 2) == (at >= 2)
-    invariant if at >= 2 {
-      (stack[stack.size - 2] < points[at - 1]) == (points[at - 2] < points[at - 1])
-    }
-
     invariant 2 * full.sum() + travel(stack) == travel(points[..at])
 
     push_point(edit stack, edit full, point)
@@ -89,7 +86,6 @@ fn push_point(edit stack: List<Stress>, edit full: List<Range>, point: Stress) {
 
   while stack is [.., a, b, c] and encloses(a, b, c, point) {
     invariant zigzags(stack + [point]) and has_no_full_cycle(stack)
-    invariant stack.is_empty() == (old stack).is_empty()
     invariant if (old stack).last() is some(top) {
       (stack[stack.size - 1] < point) == (top < point)
     }
@@ -149,5 +145,4 @@ proof fn travel_of_lap(points: [Stress], start: Size) {
   claim travel(points[start..] + points[..start + 1]) == travel(points + [points[0]])
 
   travel_of_joined(points[start..], points[..start + 1])
-  if start > 0 { travel_of_joined(points[..start], points[start..]) }
 }
