@@ -1,5 +1,8 @@
 // The new rainflow counter. It looks at four points at a time where the old one looks at three,
 // and breaks ties so that both give the counts of ASTM E1049.
+part proofs/rainflow
+
+import ./astm
 import ./units { Range, Stress }
 
 // Each step from one leftover point to the next is a half cycle.
@@ -26,12 +29,20 @@ fn distance(a: Stress, b: Stress) -> Range { max(a, b) - min(a, b) }
 
 // The first and last samples count too, and a level stretch counts once.
 fn peaks_and_valleys(samples: [Stress]) -> List<Stress> {
+  claim result == astm.reversals(samples)
   claim zigzags(result)
   claim travel(result) == travel(samples)
 
   var points = List<Stress>()
   for at, sample in samples {
     invariant zigzags(points) and points.last() == samples[..at].last()
+    invariant points == astm.reversals(samples[..at])
+    invariant astm.slope(samples[..at])
+      == if points is [.., a, b] {
+        if a < b { 1 } else { -1 }
+      } else {
+        0
+      }
 
     // Dropping a point on a slope or a level stretch doesn't shorten the way.
     invariant travel(points) == travel(samples[..at])
@@ -52,6 +63,10 @@ fn encloses(a: Stress, b: Stress, c: Stress, d: Stress) -> Bool {
 }
 
 pub fn count(samples: [Stress]) -> Cycles {
+  // **These are the standard's cycles,** one for one.
+  claim result.full.map(range => Int(range)) == astm.cycles(samples).full
+  claim astm.ranges(result.leftover) == astm.cycles(samples).half
+
   // **No swing is lost or counted twice.** A full cycle goes there and back.
   claim 2 * result.full.sum() + travel(result.leftover) == travel(samples)
 
@@ -63,8 +78,10 @@ pub fn count(samples: [Stress]) -> Cycles {
   for at, point in points {
     invariant stack.last() == points[..at].last() and (stack.size >= 2) == (at >= 2)
     invariant 2 * full.sum() + travel(stack) == travel(points[..at])
+    invariant is_in_step(astm.read_points(points[..at]), stack, full)
+    invariant grows_at(stack, astm.read_points(points[..at]).half.size)
 
-    push_point(edit stack, edit full, point)
+    push_point(edit stack, edit full, point, proof_only(astm.read_points(points[..at])))
   }
 
   Cycles { full, leftover: stack }
@@ -77,14 +94,25 @@ spec fn has_no_full_cycle(points: [Stress]) -> Bool {
 }
 
 // Takes each cycle that the new point completes off the stack, and then puts the point on it.
-fn push_point(edit stack: List<Stress>, edit full: List<Range>, point: Stress) {
+fn push_point(
+  edit stack: List<Stress>,
+  edit full: List<Range>,
+  point: Stress,
+  tally: ProofOnly<astm.Tally>,
+) {
   proved require zigzags(stack + [point]) and has_no_full_cycle(stack)
+  proved require is_in_step(tally, stack, full) and grows_at(stack, tally.half.size)
+  claim is_in_step(astm.read_point(tally, point), stack, full)
+  claim grows_at(stack, astm.read_point(tally, point).half.size)
   claim zigzags(stack) and has_no_full_cycle(stack) and stack.last() == point
   claim (stack.size >= 2) == (old stack.size >= 1)
   claim if (old stack).last() is some(top) { (stack[stack.size - 2] < point) == (top < point) }
   claim 2 * full.sum() + travel(stack) == 2 * (old full).sum() + travel(old stack + [point])
 
+  spec var standard = tally
   while stack is [.., a, b, c] and encloses(a, b, c, point) {
+    invariant is_in_step(standard, stack, full) and grows_at(stack + [point], standard.half.size)
+    invariant astm.read_point(standard, point) == astm.read_point(tally, point)
     invariant zigzags(stack + [point]) and has_no_full_cycle(stack)
     invariant if (old stack).last() is some(top) {
       (stack[stack.size - 1] < point) == (top < point)
@@ -95,12 +123,18 @@ fn push_point(edit stack: List<Stress>, edit full: List<Range>, point: Stress) {
 
     full.push(distance(b, c))
     stack.truncate(stack.size - 2)
+    spec standard = astm.Tally {
+      ..standard,
+      full: standard.full + [Int(distance(b, c))],
+      open: standard.open[..standard.open.size - 2],
+    }
   }
 
   stack.push(point)
 }
 
 pub fn Cycles.half(self) -> List<Range> {
+  claim result.map(range => Int(range)) == astm.ranges(@leftover)
   claim result.sum() == travel(@leftover)
 
   var ranges = List<Range>()
@@ -129,20 +163,4 @@ pub fn Cycles.repeating(self) -> Cycles {
   proof travel_of_lap(@leftover, highest)
   closed = count(lap)
   Cycles { full: @full + closed.full, leftover: closed.leftover }
-}
-
-proof fn travel_of_joined(first: [Stress], second: [Stress]) {
-  require not first.is_empty(), not second.is_empty()
-  claim travel(first + second)
-    == travel(first) + (Int(second[0]) - first[first.size - 1]).abs() + travel(second)
-
-  if second.size > 1 { travel_of_joined(first, second[..second.size - 1]) }
-}
-
-// A lap is as long wherever it starts.
-proof fn travel_of_lap(points: [Stress], start: Size) {
-  require start < points.size
-  claim travel(points[start..] + points[..start + 1]) == travel(points + [points[0]])
-
-  travel_of_joined(points[start..], points[..start + 1])
 }
