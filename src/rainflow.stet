@@ -3,6 +3,7 @@
 part proofs/rainflow
 
 import ./astm
+import ./swings
 import ./units { Range, Stress }
 
 // Each step from one leftover point to the next is a half cycle.
@@ -25,28 +26,35 @@ spec fn zigzags(points: [Stress]) -> Bool {
   }
 }
 
+// It has the same first and last points, and no new ones.
+spec fn is_drawn_from(points: [Stress], samples: [Stress]) -> Bool {
+  points.first() == samples.first()
+    and points.last() == samples.last()
+    and every point in points { samples.has(point) }
+}
+
 fn distance(a: Stress, b: Stress) -> Range { max(a, b) - min(a, b) }
 
 // The first and last samples count too, and a level stretch counts once.
 fn peaks_and_valleys(samples: [Stress]) -> List<Stress> {
   claim result == astm.reversals(samples)
-  claim zigzags(result)
+  claim zigzags(result) and is_drawn_from(result, samples)
   claim travel(result) == travel(samples)
+  claim swings.reduces_to(samples, [], result)
 
   var points = List<Stress>()
   for at, sample in samples {
-    invariant zigzags(points) and points.last() == samples[..at].last()
+    invariant zigzags(points) and is_drawn_from(points, samples[..at])
     invariant points == astm.reversals(samples[..at])
     invariant astm.slope(samples[..at])
-      == if points is [.., a, b] {
-        if a < b { 1 } else { -1 }
-      } else {
-        0
-      }
+      == if points is [.., a, b] { (Int(b) - a).sign() } else { 0 }
 
     // Dropping a point on a slope or a level stretch doesn't shorten the way.
     invariant travel(points) == travel(samples[..at])
+    invariant swings.reduces_to(samples[..at], [], points)
 
+    proof swings.reduces_with_sample(samples[..at], points, sample)
+    prove samples[..at + 1] == samples[..at] + [sample]
     if points.last() == sample { continue }
     n = points.size
     keeps_direction = n >= 2 and (points[n - 2] < points[n - 1]) == (points[n - 1] < sample)
@@ -70,20 +78,30 @@ pub fn count(samples: [Stress]) -> Cycles {
   // **No swing is lost or counted twice.** A full cycle goes there and back.
   claim 2 * result.full.sum() + travel(result.leftover) == travel(samples)
 
+  // The same goes for the swings of each size.
+  claim swings.reduces_to(samples, result.full, result.leftover)
+
   // No full cycle is left among the half cycles.
   claim zigzags(result.leftover) and has_no_full_cycle(result.leftover)
+  claim is_drawn_from(result.leftover, samples)
 
   points = peaks_and_valleys(samples)
   var full = List<Range>(), stack = List<Stress>()
   for at, point in points {
-    invariant stack.last() == points[..at].last() and (stack.size >= 2) == (at >= 2)
+    invariant is_drawn_from(stack, points[..at]) and (stack.size >= 2) == (at >= 2)
     invariant 2 * full.sum() + travel(stack) == travel(points[..at])
     invariant is_in_step(astm.read_points(points[..at]), stack, full)
     invariant grows_at(stack, astm.read_points(points[..at]).half.size)
+    invariant swings.reduces_to(points[..at], full, stack)
 
-    push_point(edit stack, edit full, point, proof_only(astm.read_points(points[..at])))
+    proof swings.reduces_with_point(points[..at], full, stack, point)
+    prove points[..at + 1] == points[..at] + [point]
+    spec before = stack
+    push_point(edit stack, edit full, point, proof_only(points[..at]))
+    proof drawn_with_point(stack, before, points[..at], point)
   }
 
+  proof swings.reduces_further(samples, [], points, full, stack)
   Cycles { full, leftover: stack }
 }
 
@@ -98,13 +116,16 @@ fn push_point(
   edit stack: List<Stress>,
   edit full: List<Range>,
   point: Stress,
-  tally: ProofOnly<astm.Tally>,
+  earlier: ProofOnly<List<Stress>>,
 ) {
+  spec tally = astm.read_points(earlier)
   proved require zigzags(stack + [point]) and has_no_full_cycle(stack)
   proved require is_in_step(tally, stack, full) and grows_at(stack, tally.half.size)
+  proved require swings.reduces_to(earlier + [point], full, stack + [point])
+  claim swings.reduces_to(earlier + [point], full, stack)
   claim is_in_step(astm.read_point(tally, point), stack, full)
   claim grows_at(stack, astm.read_point(tally, point).half.size)
-  claim zigzags(stack) and has_no_full_cycle(stack) and stack.last() == point
+  claim zigzags(stack) and has_no_full_cycle(stack) and is_drawn_from(stack, old stack + [point])
   claim (stack.size >= 2) == (old stack.size >= 1)
   claim if (old stack).last() is some(top) { (stack[stack.size - 2] < point) == (top < point) }
   claim 2 * full.sum() + travel(stack) == 2 * (old full).sum() + travel(old stack + [point])
@@ -113,7 +134,9 @@ fn push_point(
   while stack is [.., a, b, c] and encloses(a, b, c, point) {
     invariant is_in_step(standard, stack, full) and grows_at(stack + [point], standard.half.size)
     invariant astm.read_point(standard, point) == astm.read_point(tally, point)
+    invariant swings.reduces_to(earlier + [point], full, stack + [point])
     invariant zigzags(stack + [point]) and has_no_full_cycle(stack)
+    invariant stack.is_prefix_of(old stack) and stack.first() == (old stack).first()
     invariant if (old stack).last() is some(top) {
       (stack[stack.size - 1] < point) == (top < point)
     }
@@ -121,6 +144,7 @@ fn push_point(
     invariant 2 * full.sum() + travel(stack + [point])
       == 2 * (old full).sum() + travel(old stack + [point])
 
+    proof swings.drops_cycle(earlier + [point], full, stack, point, distance(b, c))
     full.push(distance(b, c))
     stack.truncate(stack.size - 2)
     spec standard = astm.Tally {
@@ -147,6 +171,11 @@ pub fn Cycles.half(self) -> List<Range> {
   ranges
 }
 
+// How many half cycles have a range of `least` or more, where a full cycle is two.
+pub spec fn Cycles.halves_from(self, least: Int) -> Int {
+  2 * @full.count(range => range >= least) + astm.ranges(@leftover).count(range => range >= least)
+}
+
 // Returns the cycles in each pass of a record that begins again whenever it ends. The leftover
 // half cycles then pair up into whole ones. Damage is taken from these, since a record's own half
 // cycles do less than they would in the middle of a longer record of the same traffic.
@@ -157,10 +186,34 @@ pub fn Cycles.repeating(self) -> Cycles {
   claim 2 * result.full.sum() + travel(result.leftover)
     == 2 * @full.sum() + travel(@leftover + [@leftover[0]])
 
+  // **It closes the right cycles:** for each size, those that the leftover points make in a pass.
+  claim every least: Int {
+    if least > 0 {
+      result.halves_from(least)
+        == 2 * @full.count(range => range >= least) + swings.per_pass(@leftover, least)
+    }
+  }
+
   // A lap from the highest point back to itself leaves no swing open.
   highest = @leftover.find_max_by(point => point) else panic("there's a leftover point")
   lap = @leftover[highest..] + @leftover[..highest + 1]
   proof travel_of_lap(@leftover, highest)
   closed = count(lap)
+  prove every least: Int {
+    if least > 0 {
+      closed.halves_from(least) == swings.per_pass(@leftover, least)
+    }
+  } by {
+    swings.per_pass_is_lap(@leftover, highest, least)
+    swings.count_of_reduced(
+      swings.rising_at(@leftover[highest]),
+      lap,
+      closed.full,
+      closed.leftover,
+      least,
+    )
+    each_range_is_a_swing(closed.leftover, @leftover[highest], least)
+  }
+
   Cycles { full: @full + closed.full, leftover: closed.leftover }
 }

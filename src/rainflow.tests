@@ -1,3 +1,6 @@
+import random
+import ./legacy { Legacy }
+
 test "the worked example in ASTM E1049" {
   cycles = count([-2, 1, -3, 5, -1, 3, -4, 4, -2])
   expect cycles.full == [4]
@@ -43,4 +46,35 @@ test "each pass of any short signal adds the same whole cycles, wherever the rec
       expect halves_when_repeating(samples[1..] + samples[..1]) == once
     }
   }
+}
+
+// The old counter's half cycles of each range, where a full cycle is two.
+fn old_halves(samples: [Stress]) -> List<Range> {
+  var halves = List<Range>()
+  for range, bin in Legacy.rainflow(samples, 1) {
+    halves.grow_by(2 * bin.full + bin.half, Range(range))
+  }
+
+  halves
+}
+
+// A run never shows the closed cycles to the old counter, so these tests do.
+fn expect_old_counter_closes_the_same(samples: [Stress]) {
+  expect (old_halves(samples) + halves_when_repeating(samples)).sorted()
+    == old_halves(samples + samples)
+}
+
+test "the closed cycles are what a second pass adds for the old counter, on any short signal" {
+  set_time_limit(120s)
+  for size in 1..=6 {
+    for code in 0..Int(4).pow(size) {
+      expect_old_counter_closes_the_same(List.filled_by(size, at => Stress((code >> (2 * at)) % 4)))
+    }
+  }
+}
+
+test "the closed cycles are what a second pass adds for the old counter, on noise" {
+  levels = each(3, 10, 1000)
+  var rng = random.new(each(0..4))
+  expect_old_counter_closes_the_same(List.filled_by(500, _ => Stress(rng.below(levels))))
 }

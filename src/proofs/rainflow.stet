@@ -36,3 +36,35 @@ proof fn travel_of_lap(points: [Stress], start: Size) {
 
   travel_of_joined(points[start..], points[..start + 1])
 }
+
+// With no full cycle left, a swing that's as large as the one before it spans all before it.
+proof fn growing_swing_spans_all(points: [Stress]) {
+  require zigzags(points), has_no_full_cycle(points)
+  require points is [.., a, b, c] and distance(a, b) <= distance(b, c)
+  claim every point in points {
+    point <= max(points[points.size - 2], points[points.size - 1])
+  }
+
+  if points.size > 3 { growing_swing_spans_all(points[..points.size - 1]) }
+}
+
+// What's left of a lap goes down from the top and back again, so no range in it hides another.
+proof fn each_range_is_a_swing(points: [Stress], top: Stress, least: Int) {
+  require least > 0, zigzags(points), has_no_full_cycle(points)
+  require points.first() == top, points.last() == top, every point in points { point <= top }
+  claim swings.count(swings.rising_at(top), points, least)
+    == astm.ranges(points).count(range => range >= least)
+
+  if points.size >= 3 {
+    earlier = points[..points.size - 2]
+    if points.size > 3 { growing_swing_spans_all(points[..points.size - 1]) }
+    prove earlier.last() == top
+    each_range_is_a_swing(earlier, top, least)
+    swings.forgets_at_top(swings.rising_at(top), earlier, top, least)
+  }
+}
+
+proof fn drawn_with_point(after: [Stress], before: [Stress], points: [Stress], point: Stress) {
+  require is_drawn_from(before, points), is_drawn_from(after, before + [point])
+  claim is_drawn_from(after, points + [point])
+}

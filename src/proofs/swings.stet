@@ -1,0 +1,131 @@
+// What joining, shortening and rotating a signal do to its swings.
+part of swings
+
+pub proof fn of_joined(start: Trend, first: [Stress], second: [Stress], least: Int) {
+  claim trend_after(start, first + second, least)
+    == trend_after(trend_after(start, first, least), second, least)
+  claim count(start, first + second, least)
+    == count(start, first, least) + count(trend_after(start, first, least), second, least)
+
+  if not second.is_empty() { of_joined(start, first, second[..second.size - 1], least) }
+}
+
+pub proof fn reduces_to_itself(samples: [Stress]) { claim reduces_to(samples, [], samples) }
+
+pub proof fn reduces_further(
+  samples: [Stress],
+  full: [Range],
+  middle: [Stress],
+  more: [Range],
+  rest: [Stress],
+) {
+  require reduces_to(samples, full, middle), reduces_to(middle, more, rest)
+  claim reduces_to(samples, full + more, rest)
+}
+
+pub proof fn reduces_with_point(samples: [Stress], full: [Range], rest: [Stress], point: Stress) {
+  require reduces_to(samples, full, rest)
+  claim reduces_to(samples + [point], full, rest + [point])
+}
+
+// A sample that's level with the last point is dropped, and one further up its slope replaces it.
+pub proof fn reduces_with_sample(samples: [Stress], points: [Stress], sample: Stress) {
+  require reduces_to(samples, [], points)
+  claim reduces_to(samples + [sample], [], points + [sample])
+  claim if points.last() == sample { reduces_to(samples + [sample], [], points) }
+  claim if points is [.., a, b] and (a <= b <= sample or a >= b >= sample) {
+    reduces_to(samples + [sample], [], points.with_item_at(points.size - 1, sample))
+  }
+
+  reduces_with_point(samples, [], points, sample)
+  if points is [.., a, b] and (a <= b <= sample or a >= b >= sample) {
+    earlier = points[..points.size - 2]
+    prove points + [sample] == earlier + [a, b, sample]
+    prove points.with_item_at(points.size - 1, sample) == earlier + [a, sample]
+    prove reduces_to(earlier + [a, b, sample], [], earlier + [a, sample])
+    reduces_further(samples + [sample], [], points + [sample], [], earlier + [a, sample])
+  }
+}
+
+// A swing inside a larger one comes out as a full cycle.
+pub proof fn drops_cycle(
+  samples: [Stress],
+  full: [Range],
+  stack: [Stress],
+  d: Stress,
+  range: Range,
+) {
+  require reduces_to(samples, full, stack + [d])
+  require stack is [.., a, b, c]
+    and (a <= c < b <= d or a >= c > b >= d)
+    and range == (Int(b) - c).abs()
+  claim reduces_to(samples, full + [range], stack[..stack.size - 2] + [d])
+
+  if stack is [.., a, b, c] {
+    earlier = stack[..stack.size - 3]
+    prove stack + [d] == earlier + [a, b, c, d]
+    prove stack[..stack.size - 2] + [d] == earlier + [a, d]
+    prove reduces_to(earlier + [a, b, c, d], [range], earlier + [a, d])
+    reduces_further(samples, full, stack + [d], [range], earlier + [a, d])
+  }
+}
+
+pub proof fn count_of_reduced(
+  start: Trend,
+  samples: [Stress],
+  full: [Range],
+  rest: [Stress],
+  least: Int,
+) {
+  require reduces_to(samples, full, rest), 0 < least <= Int.max_value()
+  claim count(start, samples, least)
+    == 2 * full.count(range => range >= least) + count(start, rest, least)
+}
+
+pub proof fn per_pass_of_reduced(samples: [Stress], full: [Range], rest: [Stress], least: Int) {
+  require reduces_to(samples, full, rest), 0 < least <= Int.max_value()
+  claim per_pass(samples, least) == 2 * full.count(range => range >= least) + per_pass(rest, least)
+}
+
+// Whether the trend could have come from stresses that are no higher than `top`.
+spec fn is_under(trend: Trend, top: Int, least: Int) -> Bool {
+  if trend.is_rising { trend.extreme <= top } else { trend.extreme + least <= top }
+}
+
+// The highest point wipes out all memory of what came before it.
+pub proof fn forgets_at_top(start: Trend, samples: [Stress], top: Int, least: Int) {
+  require least > 0, is_under(start, top, least), every stress in samples { stress <= top }
+  claim is_under(trend_after(start, samples, least), top, least)
+  claim if samples.last() is some(last) and last == top {
+    trend_after(start, samples, least) == rising_at(top)
+  }
+
+  if not samples.is_empty() {
+    forgets_at_top(start, samples[..samples.size - 1], top, least)
+  }
+}
+
+// A pass makes the same swings as a lap from the highest point back to itself, and ends in the
+// trend that it began in.
+pub proof fn per_pass_is_lap(samples: [Stress], highest: Int, least: Int) {
+  require least > 0, 0 <= highest < samples.size
+  require every stress in samples { stress <= samples[highest] }
+
+  spec settled = trend_after(rising_at(-max_stress), samples, least)
+  claim per_pass(samples, least)
+    == count(rising_at(samples[highest]), samples[highest..] + samples[..highest + 1], least)
+  claim trend_after(settled, samples, least) == settled
+
+  top = samples[highest]
+  up_to_top = samples[..highest + 1]
+  after_top = samples[highest + 1..]
+  prove samples == up_to_top + after_top
+  forgets_at_top(rising_at(-max_stress), up_to_top, top, least)
+  forgets_at_top(rising_at(-max_stress), samples, top, least)
+  forgets_at_top(settled, up_to_top, top, least)
+  of_joined(rising_at(-max_stress), up_to_top, after_top, least)
+  of_joined(settled, up_to_top, after_top, least)
+  of_joined(rising_at(top), [top], after_top, least)
+  prove samples[highest..] == [top] + after_top
+  of_joined(rising_at(top), samples[highest..], up_to_top, least)
+}
