@@ -1,4 +1,7 @@
 // Adds up fatigue damage by Miner's rule, from the C module's curves.
+part proofs/damage
+
+import ./astm
 import ./legacy { Legacy }
 import ./rainflow { Cycles }
 import ./units { Millihertz, Range }
@@ -16,11 +19,14 @@ pub type Nonsense =
   | less_than_smaller_range(range: Range, value: F64)
 
 // The values are a curve's damage per cycle, for ranges in rising order.
+pub spec fn makes_sense(values: [F64]) -> Bool {
+  (every value in values { not value.is_nan() and value >= 0.0 and value <= 1.0 })
+    and every i in 1..values.size { values[i - 1] <= values[i] }
+}
+
 fn find_nonsense(ranges: [Range], values: [F64]) -> Nonsense? {
   require ranges.size == values.size
-  claim (result is none)
-    == ((every value in values { not value.is_nan() and value >= 0.0 and value <= 1.0 })
-      and every i in 1..values.size { values[i - 1] <= values[i] })
+  claim (result is none) == makes_sense(values)
 
   for i, value in values {
     if not (0.0 <= value <= 1.0) { return :impossible(ranges[i], value) }
@@ -34,15 +40,68 @@ fn find_nonsense(ranges: [Range], values: [F64]) -> Nonsense? {
 
 // This rounds up, so that a little damage never becomes none.
 fn half_cycle_damage(value: F64) -> Damage {
+  require 0.0 <= value <= 1.0
+  claim never panics
+
+  // It's half of the value, to within a part and the rounding of floats.
+  claim (F64(result) - value * 5e17).abs() <= 1.001 + value * 1e3
+
   (value * parts_per_life / 2.0).ceil().to_int() else panic("the value is between 0 and 1")
+}
+
+spec fn holds_count(counts: Map<Range, Int>, range: Range, count: Int) -> Bool {
+  if counts.get(range) is some(held) { held == count and count > 0 } else { count == 0 }
 }
 
 // How many half cycles there are of each range, where a full cycle is two.
 fn halves_by_range(cycles: Cycles) -> Map<Range, Int> {
+  claim every range: Range { holds_count(result, range, cycles.halves_of(range)) }
+
   var halves = Map<Range, Int>()
-  for range in cycles.full { halves.get_or_insert(range, 0) += 2 }
-  for range in cycles.half() { halves.get_or_insert(range, 0) += 1 }
+  for at, range in cycles.full {
+    invariant every key: Range {
+      holds_count(halves, key, 2 * cycles.full[..at].count(done => done == key))
+    }
+
+    halves.get_or_insert(range, 0) += 2
+  }
+
+  half = cycles.half()
+  for at, range in half {
+    invariant every key: Range {
+      holds_count(
+        halves,
+        key,
+        2 * cycles.full.count(done => done == key) + half[..at].count(done => done == key),
+      )
+    }
+
+    halves.get_or_insert(range, 0) += 1
+  }
+
   halves
+}
+
+// Whether the ranges are those of the cycles, each once and in rising order.
+pub spec fn lists_ranges(ranges: [Range], cycles: Cycles) -> Bool {
+  rises(ranges) and every range: Range { ranges.has(range) == (cycles.halves_of(range) > 0) }
+}
+
+pub spec fn rises(ranges: [Range]) -> Bool { ranges.strictly_sorted((a, b) => a < b) }
+
+// What a half cycle costs, given the curve's value for each of the ranges.
+pub spec fn cost(range: Int, ranges: [Range], values: [F64]) -> Int {
+  opaque
+
+  claim result >= 0
+
+  at = ranges.find_where(listed => listed == range) else return 0
+  if values.get(at) is some(value) and 0.0 <= value <= 1.0 { half_cycle_damage(value) } else { 0 }
+}
+
+pub spec fn sum_by_cycle(cycles: Cycles, ranges: [Range], values: [F64]) -> Int {
+  2 * cycles.full.sum(range => cost(range, ranges, values))
+    + astm.ranges(cycles.leftover).sum(range => cost(range, ranges, values))
 }
 
 // Each cycle is looked up by its own range, so the width of the bins can't change the damage.
@@ -50,13 +109,42 @@ pub fn total(curve: Str, cycles: Cycles) -> Damage {
   // **Nonsense is never added up.**
   claim if succeeds { find_nonsense returned none }
 
+  // It asks this curve once, about the cycles' ranges, and only fails if it gets no good answer.
+  claim Legacy.damage_per_cycle.calls.size == 1
+  claim before Legacy.damage_per_cycle(name, ranges) {
+    name == curve and lists_ranges(ranges, cycles)
+  }
+
+  claim succeeds == any Legacy.damage_per_cycle returned values { makes_sense(values) }
+
+  // **The total is the sum of each cycle's damage.**
+  claim if succeeds {
+    any Legacy.damage_per_cycle(name, ranges) returned values {
+      name == curve
+        and lists_ranges(ranges, cycles)
+        and ranges.size == values.size
+        and makes_sense(values)
+        and result == sum_by_cycle(cycles, ranges, values)
+    }
+  }
+
   halves = halves_by_range(cycles)
   ranges = halves.keys().sorted()
   values = Legacy.damage_per_cycle(curve, ranges)
   if find_nonsense(ranges, values) is some(nonsense) { fail nonsense }
 
   var sum: Damage = 0
-  for i, range in ranges { sum += half_cycle_damage(values[i]) * i128(halves[range]) }
+  for i, range in ranges {
+    invariant sum == ranges[..i].sum(done => cost(done, ranges, values) * cycles.halves_of(done))
+
+    prove cost(range, ranges, values) == half_cycle_damage(values[i]) by {
+      cost_at(i, ranges, values)
+    }
+
+    sum += half_cycle_damage(values[i]) * i128(halves[range])
+  }
+
+  proof sums_by_range(cycles, ranges, values)
   sum
 }
 

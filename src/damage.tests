@@ -15,6 +15,14 @@ test "the C module's code for a range that's off the curve isn't taken for damag
   }) fails Nonsense.impossible(600_001, _)
 }
 
+type OnCurve = Range where it <= 600_000
+
+test "the total is what looking up each cycle by itself gives" (ranges: List<OnCurve>) {
+  full = (ranges + ranges).map(range => Range(range))
+  expected = full.sum(range => Legacy.damage_per_cycle("bolted", [range])[0])
+  expect in_lives(total("bolted", Cycles { full, leftover: [] })).is_near(expected, 1e-14)
+}
+
 const two_cycles = Cycles { full: [20, 10], leftover: [] }
 
 test "a value that can't be a share of a life is nonsense" {

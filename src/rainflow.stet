@@ -176,6 +176,15 @@ pub spec fn Cycles.halves_from(self, least: Int) -> Int {
   2 * @full.count(range => range >= least) + astm.ranges(@leftover).count(range => range >= least)
 }
 
+// The same, for those of exactly this range.
+pub spec fn Cycles.halves_of(self, range: Int) -> Int {
+  claim result >= 0
+  claim result == @halves_from(range) - @halves_from(range + 1)
+
+  2 * @full.count(each_range => each_range == range)
+    + astm.ranges(@leftover).count(each_range => each_range == range)
+}
+
 // Returns the cycles in each pass of a record that begins again whenever it ends. The leftover
 // half cycles then pair up into whole ones. Damage is taken from these, since a record's own half
 // cycles do less than they would in the middle of a longer record of the same traffic.

@@ -1,0 +1,48 @@
+// Adding the damage up a range at a time gives what adding it up a cycle at a time would.
+part of damage
+
+proof fn cost_at(at: Int, ranges: [Range], values: [F64]) {
+  require rises(ranges), 0 <= at < ranges.size, ranges.size == values.size, 0.0 <= values[at] <= 1.0
+  claim cost(ranges[at], ranges, values) == half_cycle_damage(values[at])
+}
+
+proof fn only_one_matches(ranges: [Range], item: Int, f: fn(Int) -> Int) {
+  require rises(ranges)
+  claim ranges.sum(range => if range == item { f(item) } else { 0 })
+    == if ranges.any(range => range == item) { f(item) } else { 0 }
+
+  if not ranges.is_empty() { only_one_matches(ranges[..ranges.size - 1], item, f) }
+}
+
+proof fn sums_by_count(items: [Int], ranges: [Range], f: fn(Int) -> Int) {
+  require rises(ranges), every item in items { ranges.any(range => range == item) }
+  claim items.sum(f) == ranges.sum(range => f(range) * items.count(item => item == range))
+
+  if items.last() is some(last) {
+    earlier = items[..items.size - 1]
+    sums_by_count(earlier, ranges, f)
+    only_one_matches(ranges, last, f)
+    prove every range in ranges {
+      f(range) * items.count(item => item == range)
+        == f(range) * earlier.count(item => item == range) + if range == last { f(last) } else { 0 }
+    }
+  }
+}
+
+pub proof fn sums_by_range(cycles: Cycles, ranges: [Range], values: [F64]) {
+  require lists_ranges(ranges, cycles)
+  claim sum_by_cycle(cycles, ranges, values)
+    == ranges.sum(range => cost(range, ranges, values) * cycles.halves_of(range))
+
+  full = cycles.full.map(range => Int(range))
+  half = astm.ranges(cycles.leftover)
+  prove every item in half { ranges.has(Range(item)) }
+  prove every range in cycles.full { ranges.has(range) }
+  sums_by_count(full, ranges, range => cost(range, ranges, values))
+  sums_by_count(half, ranges, range => cost(range, ranges, values))
+  prove every range in ranges {
+    cost(range, ranges, values) * cycles.halves_of(range)
+      == 2 * (cost(range, ranges, values) * full.count(item => item == range))
+        + cost(range, ranges, values) * half.count(item => item == range)
+  }
+}
