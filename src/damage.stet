@@ -4,7 +4,8 @@ part proofs/damage
 import ./astm
 import ./legacy { Legacy }
 import ./rainflow { Cycles }
-import ./units { Millihertz, Range }
+import ./swings
+import ./units { Millihertz, Range, Stress }
 
 // Damage is a whole number of tiny parts of a detail's life. Floats would round a long record's
 // sum differently from a short one's, and that could decide which of the two ranks higher.
@@ -148,13 +149,28 @@ pub fn total(curve: Str, cycles: Cycles) -> Damage {
   sum
 }
 
-// Each sample stands for one interval of the gauge's clock. The answer is rounded up.
+// Whether this is the damage of a pass of these samples, given the curve's answer for their ranges.
+pub spec fn is_of_samples(damage: Int, samples: [Stress], ranges: [Range], values: [F64]) -> Bool {
+  rises(ranges)
+    and (every range: Range {
+      ranges.has(range) == (swings.halves_per_pass(samples, range) > 0)
+    })
+    and ranges.size == values.size
+    and makes_sense(values)
+    and damage
+      == ranges.sum(range => cost(range, ranges, values) * swings.halves_per_pass(samples, range))
+}
+
+// The record lasts sample_count * 1000 / sample_rate seconds. The rate is rounded up.
+pub spec fn is_per_hour(rate: Int, damage: Int, sample_count: Int, sample_rate: Int) -> Bool {
+  (rate - 1) * sample_count * 1000 < damage * sample_rate * 3600
+    and rate * sample_count * 1000 >= damage * sample_rate * 3600
+}
+
+// Each sample stands for one interval of the gauge's clock.
 pub fn per_hour(damage: Damage, sample_count: Size, sample_rate: Millihertz) -> Damage {
   require sample_count > 0
-
-  // The record lasts sample_count * 1000 / sample_rate seconds.
-  claim (result - 1) * sample_count * 1000 < damage * sample_rate * 3600
-  claim result * sample_count * 1000 >= damage * sample_rate * 3600
+  claim is_per_hour(result, damage, sample_count, sample_rate)
 
   divisor = i128(sample_count) * 1000
   (damage * sample_rate * 3600 + divisor - 1) / divisor

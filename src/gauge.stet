@@ -6,7 +6,8 @@ import ./histogram { Row }
 import ./legacy { Legacy, UnknownCurve }
 import ./rainflow { Cycles }
 import ./record { BadRecord, Record }
-import ./units { BinWidth }
+import ./swings
+import ./units { BinWidth, Range }
 
 pub type Reason =
   | unreadable(io.Error)
@@ -25,11 +26,40 @@ pub type Verdict = assessed(Estimate) | unassessed(Reason)
 // There are no rows if the counters had nothing to count, or couldn't both run.
 pub data Gauge { name: Text, rows: List<Row>, verdict: Verdict }
 
+// Whether the figures are this record's, given the curve's values for the ranges in it.
+spec fn is_estimate_of(
+  estimate: Estimate,
+  recorded: Record,
+  ranges: [Range],
+  values: [F64],
+) -> Bool {
+  estimate.curve == recorded.curve
+    and identical(estimate.hours, hours_in(recorded))
+    and damage.is_of_samples(estimate.damage, recorded.samples, ranges, values)
+    and damage.is_per_hour(
+      estimate.per_hour, estimate.damage, recorded.samples.size, recorded.sample_rate,
+    )
+}
+
+// The same, where the values are what the C module gave for this record's curve.
+spec fn comes_from_curve(estimate: Estimate, recorded: Record) -> Bool {
+  any Legacy.damage_per_cycle(curve, ranges) returned values {
+    curve == recorded.curve and is_estimate_of(estimate, recorded, ranges, values)
+  }
+}
+
 pub fn examine(take name: Text, path: Path, width: BinWidth) -> Gauge {
   claim result.name == old name
 
   // **An unreadable record never passes for a healthy one.**
   claim if result.verdict is :assessed(_) { record.load returned _ }
+
+  // **The figures are those of the record in this file.**
+  claim if result.verdict is :assessed(estimate) {
+    any record.load(from) returned recorded {
+      from == path and comes_from_curve(estimate, recorded)
+    }
+  }
 
   loaded = record.load(path) catch e {
     reason: Reason = match e {
@@ -49,6 +79,7 @@ fn assess(take name: Text, recorded: Record, width: BinWidth) -> Gauge {
   // **Nor does one that the counters disagree on, or whose damage is nonsense.**
   claim if result.verdict is :assessed(_) { not result.rows.any(row => row.differs()) }
   claim if result.verdict is :assessed(_) { Legacy.rainflow returned _ and damage.total returned _ }
+  claim if result.verdict is :assessed(estimate) { comes_from_curve(estimate, recorded) }
 
   old_bins = Legacy.rainflow(recorded.samples, width) catch glue.LibraryError(e) {
     return Gauge { name, rows: [], verdict: :unassessed(:old_counter_failed(e.message)) }
@@ -61,20 +92,33 @@ fn assess(take name: Text, recorded: Record, width: BinWidth) -> Gauge {
 }
 
 fn judge(recorded: Record, cycles: Cycles, rows: [Row]) -> Verdict {
+  proved require swings.reduces_to(recorded.samples, cycles.full, cycles.leftover)
+  proved require not cycles.full.has(0)
+  claim if result is :assessed(estimate) { comes_from_curve(estimate, recorded) }
+
   if rows.any(row => row.differs()) { return :unassessed(:counters_disagree) }
   if rows.is_empty() { return :unassessed(:never_changes) }
 
-  total = damage.total(recorded.curve, cycles.repeating()) catch e {
+  closed = cycles.repeating()
+  total = damage.total(recorded.curve, closed) catch e {
     return match e {
       UnknownCurve(_) => :unassessed(:unknown_curve(recorded.curve))
       Nonsense(nonsense) => :unassessed(:nonsense(nonsense))
     }
   }
 
+  proof damage.total_is_of_samples(recorded.samples, cycles, closed)
   :assessed(Estimate {
     curve: recorded.curve,
-    hours: F64(recorded.samples.size) * 1000.0 / F64(recorded.sample_rate) / 3600.0,
+    hours: hours_in(recorded),
     damage: total,
     per_hour: damage.per_hour(total, recorded.samples.size, recorded.sample_rate),
   })
+}
+
+fn hours_in(recorded: Record) -> F64 {
+  claim (result * 3.6 * F64(recorded.sample_rate) - F64(recorded.samples.size)).abs()
+    <= 1e-12 * F64(recorded.samples.size)
+
+  F64(recorded.samples.size) * 1000.0 / F64(recorded.sample_rate) / 3600.0
 }

@@ -83,6 +83,7 @@ pub fn count(samples: [Stress]) -> Cycles {
 
   // No full cycle is left among the half cycles.
   claim zigzags(result.leftover) and has_no_full_cycle(result.leftover)
+  claim not result.full.has(0)
   claim is_drawn_from(result.leftover, samples)
 
   points = peaks_and_valleys(samples)
@@ -127,6 +128,7 @@ fn push_point(
   claim grows_at(stack, astm.read_point(tally, point).half.size)
   claim zigzags(stack) and has_no_full_cycle(stack) and is_drawn_from(stack, old stack + [point])
   claim (stack.size >= 2) == (old stack.size >= 1)
+  claim full.has(0) == (old full).has(0)
   claim if (old stack).last() is some(top) { (stack[stack.size - 2] < point) == (top < point) }
   claim 2 * full.sum() + travel(stack) == 2 * (old full).sum() + travel(old stack + [point])
 
@@ -185,6 +187,18 @@ pub spec fn Cycles.halves_of(self, range: Int) -> Int {
     + astm.ranges(@leftover).count(each_range => each_range == range)
 }
 
+// Whether, for each size, these are the full cycles of `counted` and the swings that its leftover
+// points make in a pass.
+pub spec fn Cycles.closes(self, counted: Cycles) -> Bool {
+  every least: Int {
+    if least > 0 {
+      @halves_from(least)
+        == 2 * counted.full.count(range => range >= least)
+          + swings.per_pass(counted.leftover, least)
+    }
+  }
+}
+
 // Returns the cycles in each pass of a record that begins again whenever it ends. The leftover
 // half cycles then pair up into whole ones. Damage is taken from these, since a record's own half
 // cycles do less than they would in the middle of a longer record of the same traffic.
@@ -195,13 +209,9 @@ pub fn Cycles.repeating(self) -> Cycles {
   claim 2 * result.full.sum() + travel(result.leftover)
     == 2 * @full.sum() + travel(@leftover + [@leftover[0]])
 
-  // **It closes the right cycles:** for each size, those that the leftover points make in a pass.
-  claim every least: Int {
-    if least > 0 {
-      result.halves_from(least)
-        == 2 * @full.count(range => range >= least) + swings.per_pass(@leftover, least)
-    }
-  }
+  // **It closes the right cycles.**
+  claim result.closes(self)
+  claim if not @full.has(0) { result.halves_of(0) == 0 }
 
   // A lap from the highest point back to itself leaves no swing open.
   highest = @leftover.find_max_by(point => point) else panic("there's a leftover point")

@@ -42,6 +42,13 @@ pub spec fn per_pass(samples: [Stress], least: Int) -> Int {
   count(trend_after(rising_at(-max_stress), samples, least), samples, least)
 }
 
+// How many of those have exactly this range. Each is a half cycle.
+pub spec fn halves_per_pass(samples: [Stress], range: Int) -> Int {
+  opaque
+
+  if range > 0 { per_pass(samples, range) - per_pass(samples, range + 1) } else { 0 }
+}
+
 // Whether `rest` swings just as `samples` does, except for two swings for each full cycle.
 pub spec fn reduces_to(samples: [Stress], full: [Range], rest: [Stress]) -> Bool {
   opaque

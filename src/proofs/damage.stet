@@ -29,7 +29,7 @@ proof fn sums_by_count(items: [Int], ranges: [Range], f: fn(Int) -> Int) {
   }
 }
 
-pub proof fn sums_by_range(cycles: Cycles, ranges: [Range], values: [F64]) {
+proof fn sums_by_range(cycles: Cycles, ranges: [Range], values: [F64]) {
   require lists_ranges(ranges, cycles)
   claim sum_by_cycle(cycles, ranges, values)
     == ranges.sum(range => cost(range, ranges, values) * cycles.halves_of(range))
@@ -44,5 +44,29 @@ pub proof fn sums_by_range(cycles: Cycles, ranges: [Range], values: [F64]) {
     cost(range, ranges, values) * cycles.halves_of(range)
       == 2 * (cost(range, ranges, values) * full.count(item => item == range))
         + cost(range, ranges, values) * half.count(item => item == range)
+  }
+}
+
+// The total for a record's closed cycles is the damage of a pass of its samples.
+pub proof fn total_is_of_samples(samples: [Stress], counted: Cycles, closed: Cycles) {
+  require swings.reduces_to(samples, counted.full, counted.leftover)
+  require closed.closes(counted), closed.halves_of(0) == 0
+  claim every ranges: List<Range> {
+    every values: List<F64> {
+      if lists_ranges(ranges, closed) and ranges.size == values.size and makes_sense(values) {
+        is_of_samples(sum_by_cycle(closed, ranges, values), samples, ranges, values)
+      }
+    }
+  } by {
+    sums_by_range(closed, ranges, values)
+  }
+
+  prove every range: Range {
+    closed.halves_of(range) == swings.halves_per_pass(samples, range)
+  } by {
+    if range > 0 {
+      swings.per_pass_of_reduced(samples, counted.full, counted.leftover, range)
+      swings.per_pass_of_reduced(samples, counted.full, counted.leftover, Int(range) + 1)
+    }
   }
 }
