@@ -176,17 +176,19 @@ pub fn per_hour(damage: Damage, sample_count: Size, sample_rate: Millihertz) -> 
   (damage * sample_rate * 3600 + divisor - 1) / divisor
 }
 
-// **Running longer gains nothing.** If a record's damage has grown no faster than its length, its
-// damage per hour hasn't risen.
+// If a record's damage has grown no faster than its length, its damage per hour hasn't risen.
 pub proof fn length_gains_nothing(
-  short_damage: Damage,
-  short_count: Size,
-  long_damage: Damage,
-  long_count: Size,
+  short_per_hour: Int,
+  short_damage: Int,
+  short_count: Int,
+  long_per_hour: Int,
+  long_damage: Int,
+  long_count: Int,
   sample_rate: Millihertz,
 ) {
   require short_count > 0, long_count > 0
+  require is_per_hour(short_per_hour, short_damage, short_count, sample_rate)
+  require is_per_hour(long_per_hour, long_damage, long_count, sample_rate)
   require long_damage * short_count <= short_damage * long_count
-  claim per_hour(long_damage, long_count, sample_rate)
-    <= per_hour(short_damage, short_count, sample_rate)
+  claim long_per_hour <= short_per_hour
 }

@@ -122,3 +122,41 @@ fn hours_in(recorded: Record) -> F64 {
 
   F64(recorded.samples.size) * 1000.0 / F64(recorded.sample_rate) / 3600.0
 }
+
+// **Running longer gains nothing.** If one record is another's traffic several times over, the two
+// have exactly the same damage per hour. `examine` claims `is_estimate_of` of each that it
+// assesses.
+pub proof fn repeating_gains_nothing(
+  short: Record,
+  short_estimate: Estimate,
+  short_ranges: [Range],
+  short_values: [F64],
+  long: Record,
+  long_estimate: Estimate,
+  long_ranges: [Range],
+  long_values: [F64],
+  times: Int,
+) {
+  require is_estimate_of(short_estimate, short, short_ranges, short_values)
+  require is_estimate_of(long_estimate, long, long_ranges, long_values)
+  require long.samples == swings.repeated(short.samples, times)
+  require long.sample_rate == short.sample_rate
+
+  // All that's assumed of the C curve is that the same question gets the same answer.
+  require if long_ranges == short_ranges { identical(long_values, short_values) }
+
+  claim long_estimate.per_hour == short_estimate.per_hour
+
+  damage.of_repeated(
+    short.samples, times, short_estimate.damage, short_ranges, short_values, long_estimate.damage,
+    long_ranges, long_values,
+  )
+  damage.length_gains_nothing(
+    short_estimate.per_hour, short_estimate.damage, short.samples.size, long_estimate.per_hour,
+    long_estimate.damage, long.samples.size, short.sample_rate,
+  )
+  damage.length_gains_nothing(
+    long_estimate.per_hour, long_estimate.damage, long.samples.size, short_estimate.per_hour,
+    short_estimate.damage, short.samples.size, short.sample_rate,
+  )
+}

@@ -28,3 +28,17 @@ test "a curve has a cutoff, two slopes and an end" {
 test "a curve that doesn't exist is refused" {
   expect Legacy.damage_per_cycle(each("", "riveted", "plate\0x"), []) fails UnknownCurve {}
 }
+
+type NearCurve = Range where it <= 800_000
+
+// The proof that a repeated record ties with its first pass assumes this.
+test "a curve's value for a range doesn't depend on what was asked before" (
+  range: NearCurve,
+  others: List<NearCurve>,
+) {
+  curve = each("plate", "bolted", "stiffener", "coverplate")
+  first = Legacy.damage_per_cycle(curve, [range])[0]
+  ranges = (others + [range]).map(asked => Range(asked))
+  _ = Legacy.damage_per_cycle("plate", ranges)
+  expect Legacy.damage_per_cycle(curve, ranges).last() == first
+}

@@ -49,6 +49,12 @@ pub spec fn halves_per_pass(samples: [Stress], range: Int) -> Int {
   if range > 0 { per_pass(samples, range) - per_pass(samples, range + 1) } else { 0 }
 }
 
+pub spec fn repeated(samples: [Stress], times: Int) -> [Stress] {
+  claim result.size == samples.size * max(times, 0)
+
+  if times <= 0 { [] } else { repeated(samples, times - 1) + samples }
+}
+
 // Whether `rest` swings just as `samples` does, except for two swings for each full cycle.
 pub spec fn reduces_to(samples: [Stress], full: [Range], rest: [Stress]) -> Bool {
   opaque

@@ -70,3 +70,40 @@ pub proof fn total_is_of_samples(samples: [Stress], counted: Cycles, closed: Cyc
     }
   }
 }
+
+// The curve is asked about the same ranges for a repeated record. If it gives the same values, the
+// damage is multiplied just as the length is.
+pub proof fn of_repeated(
+  samples: [Stress],
+  times: Int,
+  short_damage: Int,
+  short_ranges: [Range],
+  short_values: [F64],
+  long_damage: Int,
+  long_ranges: [Range],
+  long_values: [F64],
+) {
+  spec long = swings.repeated(samples, times)
+
+  require times >= 1, not samples.is_empty()
+  require is_of_samples(short_damage, samples, short_ranges, short_values)
+  require is_of_samples(long_damage, long, long_ranges, long_values)
+
+  claim long_ranges == short_ranges
+  claim if identical(long_values, short_values) { long_damage == times * short_damage }
+
+  prove every range: Range {
+    swings.halves_per_pass(long, range) == times * swings.halves_per_pass(samples, range)
+  } by {
+    swings.halves_of_repeated(samples, times, range)
+  }
+
+  prove every range: Range { long_ranges.has(range) == short_ranges.has(range) }
+  same_members_sorted(long_ranges, short_ranges, (a, b) => a < b)
+  sum_scaled(
+    short_ranges,
+    times,
+    range => cost(range, short_ranges, short_values) * swings.halves_per_pass(samples, range),
+    range => cost(range, short_ranges, short_values) * swings.halves_per_pass(long, range),
+  )
+}

@@ -129,3 +129,56 @@ pub proof fn per_pass_is_lap(samples: [Stress], highest: Int, least: Int) {
   prove samples[highest..] == [top] + after_top
   of_joined(rising_at(top), samples[highest..], up_to_top, least)
 }
+
+// A pass that ends in the trend that it began in makes the same swings every time.
+proof fn settled_passes_add_up(settled: Trend, samples: [Stress], times: Int, least: Int) {
+  require times >= 0, trend_after(settled, samples, least) == settled
+  claim trend_after(settled, repeated(samples, times), least) == settled
+  claim count(settled, repeated(samples, times), least) == times * count(settled, samples, least)
+
+  if times > 0 {
+    settled_passes_add_up(settled, samples, times - 1, least)
+    of_joined(settled, repeated(samples, times - 1), samples, least)
+  }
+}
+
+proof fn first_pass_settles(start: Trend, samples: [Stress], times: Int, least: Int) {
+  spec settled = trend_after(start, samples, least)
+
+  require times >= 1, trend_after(settled, samples, least) == settled
+
+  claim trend_after(start, repeated(samples, times), least) == settled
+
+  if times > 1 { first_pass_settles(start, samples, times - 1, least) }
+  of_joined(start, repeated(samples, times - 1), samples, least)
+}
+
+spec fn highest_at(samples: [Stress]) -> Int {
+  require not samples.is_empty()
+  claim 0 <= result < samples.size and every stress in samples { stress <= samples[result] }
+
+  last = samples.size - 1
+  if last == 0 { return 0 }
+  earlier = highest_at(samples[..last])
+  if samples[last] > samples[earlier] { last } else { earlier }
+}
+
+proof fn per_pass_of_repeated(samples: [Stress], times: Int, least: Int) {
+  require times >= 1, least > 0, not samples.is_empty()
+  claim per_pass(repeated(samples, times), least) == times * per_pass(samples, least)
+
+  per_pass_is_lap(samples, highest_at(samples), least)
+  first_pass_settles(rising_at(-max_stress), samples, times, least)
+  settled_passes_add_up(trend_after(rising_at(-max_stress), samples, least), samples, times, least)
+}
+
+// Repeating a record multiplies its cycles of every range, and makes no new ones.
+pub proof fn halves_of_repeated(samples: [Stress], times: Int, range: Int) {
+  require times >= 1, not samples.is_empty()
+  claim halves_per_pass(repeated(samples, times), range) == times * halves_per_pass(samples, range)
+
+  if range > 0 {
+    per_pass_of_repeated(samples, times, range)
+    per_pass_of_repeated(samples, times, range + 1)
+  }
+}
