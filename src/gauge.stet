@@ -48,16 +48,39 @@ spec fn comes_from_curve(estimate: Estimate, recorded: Record) -> Bool {
   }
 }
 
+// Whether the rows are those of the two counters on this record.
+spec fn come_from_counters(rows: [Row], recorded: Record, width: BinWidth) -> Bool {
+  any Legacy.rainflow(samples, asked_width) returned old_bins {
+    samples == recorded.samples
+      and asked_width == width
+      and histogram.sets_side_by_side(rows, old_bins, samples, width)
+  }
+}
+
+// Whether the old counter gave the standard's count in every bin, as the new one is proved to.
+spec fn counters_agree(recorded: Record, width: BinWidth) -> Bool {
+  any Legacy.rainflow(samples, asked_width) returned old_bins {
+    samples == recorded.samples and asked_width == width and every index: Size {
+      histogram.is_standard_bin(histogram.bin_at(old_bins, index), index, samples, width)
+    }
+  }
+}
+
 pub fn examine(take name: Text, path: Path, width: BinWidth) -> Gauge {
   claim result.name == old name
 
   // **An unreadable record never passes for a healthy one.**
   claim if result.verdict is :assessed(_) { record.load returned _ }
 
-  // **The figures are those of the record in this file.**
+  // **The rows and the figures are those of the record in this file,** and the counters agree on
+  // it.
+  claim record.load failed or Legacy.rainflow failed or any record.load(from) returned recorded {
+    from == path and come_from_counters(result.rows, recorded, width)
+  }
+
   claim if result.verdict is :assessed(estimate) {
     any record.load(from) returned recorded {
-      from == path and comes_from_curve(estimate, recorded)
+      from == path and counters_agree(recorded, width) and comes_from_curve(estimate, recorded)
     }
   }
 
@@ -79,14 +102,23 @@ fn assess(take name: Text, recorded: Record, width: BinWidth) -> Gauge {
   // **Nor does one that the counters disagree on, or whose damage is nonsense.**
   claim if result.verdict is :assessed(_) { not result.rows.any(row => row.differs()) }
   claim if result.verdict is :assessed(_) { Legacy.rainflow returned _ and damage.total returned _ }
-  claim if result.verdict is :assessed(estimate) { comes_from_curve(estimate, recorded) }
+  claim Legacy.rainflow failed or come_from_counters(result.rows, recorded, width)
+  claim if result.verdict is :assessed(estimate) {
+    counters_agree(recorded, width) and comes_from_curve(estimate, recorded)
+  }
 
   old_bins = Legacy.rainflow(recorded.samples, width) catch glue.LibraryError(e) {
     return Gauge { name, rows: [], verdict: :unassessed(:old_counter_failed(e.message)) }
   }
 
   cycles = rainflow.count(recorded.samples)
-  rows = histogram.compare(old_bins, histogram.of(cycles.full, cycles.half(), width))
+  new_bins = histogram.of(cycles.full, cycles.half(), width)
+  prove every index: Size {
+    histogram.is_standard_bin(histogram.bin_at(new_bins, index), index, recorded.samples, width)
+  }
+
+  rows = histogram.compare(old_bins, new_bins)
+  prove histogram.sets_side_by_side(rows, old_bins, recorded.samples, width)
   verdict = judge(recorded, cycles, rows)
   Gauge { name, rows, verdict }
 }
@@ -94,6 +126,7 @@ fn assess(take name: Text, recorded: Record, width: BinWidth) -> Gauge {
 fn judge(recorded: Record, cycles: Cycles, rows: [Row]) -> Verdict {
   proved require swings.reduces_to(recorded.samples, cycles.full, cycles.leftover)
   proved require not cycles.full.has(0)
+  claim if result is :assessed(_) { not rows.any(row => row.differs()) }
   claim if result is :assessed(estimate) { comes_from_curve(estimate, recorded) }
 
   if rows.any(row => row.differs()) { return :unassessed(:counters_disagree) }

@@ -1,5 +1,6 @@
 // Sorts cycles into bins, and sets the old counter's bins beside the new one's.
-import ./units { BinWidth, Range }
+import ./astm
+import ./units { BinWidth, Range, Stress }
 
 // Bin i holds the ranges from i * width up to, but not including, (i + 1) * width.
 pub data Bin { full: Size = 0, half: Size = 0 }
@@ -41,6 +42,10 @@ pub data Row { index: Size, old_bin: Bin, new_bin: Bin }
 
 pub fn Row.differs(self) -> Bool { @old_bin != @new_bin }
 
+spec fn rows_have(rows: [Row], index: Size) -> Bool {
+  any row in rows { row.index == index }
+}
+
 // Returns a row for each bin in which either counter has something.
 pub fn compare(old_bins: [Bin], new_bins: [Bin]) -> List<Row> {
   claim every row in result {
@@ -54,6 +59,14 @@ pub fn compare(old_bins: [Bin], new_bins: [Bin]) -> List<Row> {
     }
   }
 
+  // Each bin that's in use comes once, in order, and no other does.
+  claim every index: Size {
+    rows_have(result, index)
+      == (bin_at(old_bins, index) != Bin {} or bin_at(new_bins, index) != Bin {})
+  }
+
+  claim every i in 1..result.size { result[i - 1].index < result[i].index }
+
   var rows = List<Row>()
   for index in 0..max(old_bins.size, new_bins.size) {
     row = Row { index, old_bin: bin_at(old_bins, index), new_bin: bin_at(new_bins, index) }
@@ -61,4 +74,28 @@ pub fn compare(old_bins: [Bin], new_bins: [Bin]) -> List<Row> {
   }
 
   rows
+}
+
+// Whether this is what the standard counts in one bin, for these samples.
+pub spec fn is_standard_bin(bin: Bin, index: Size, samples: [Stress], width: BinWidth) -> Bool {
+  bin.full == astm.cycles(samples).full.count(range => range / width == index)
+    and bin.half == astm.cycles(samples).half.count(range => range / width == index)
+}
+
+// Whether the rows set the old counter's bins beside the standard's, with each that's in use once.
+pub spec fn sets_side_by_side(
+  rows: [Row],
+  old_bins: [Bin],
+  samples: [Stress],
+  width: BinWidth,
+) -> Bool {
+  (every row in rows {
+    row.old_bin == bin_at(old_bins, row.index)
+      and is_standard_bin(row.new_bin, row.index, samples, width)
+  })
+    and (every index: Size {
+      rows_have(rows, index)
+        != (bin_at(old_bins, index) == Bin {} and is_standard_bin(Bin {}, index, samples, width))
+    })
+    and every i in 1..rows.size { rows[i - 1].index < rows[i].index }
 }
