@@ -2,7 +2,7 @@
 part proofs/damage
 
 import ./astm
-import ./legacy { Legacy }
+import ./legacy { Legacy, UnknownCurve }
 import ./rainflow { Cycles }
 import ./swings
 import ./units { Millihertz, Range, Stress }
@@ -117,6 +117,10 @@ pub fn total(curve: Str, cycles: Cycles) -> Damage {
   }
 
   claim succeeds == any Legacy.damage_per_cycle returned values { makes_sense(values) }
+  claim if fails UnknownCurve(_) { Legacy.damage_per_cycle failed }
+  claim if fails Nonsense(_) {
+    any Legacy.damage_per_cycle returned values { not makes_sense(values) }
+  }
 
   // **The total is the sum of each cycle's damage.**
   claim if succeeds {

@@ -66,6 +66,18 @@ spec fn counters_agree(recorded: Record, width: BinWidth) -> Bool {
   }
 }
 
+// Whether the reason really applies, to a record that has been read.
+spec fn applies(reason: Reason, recorded: Record, rows: [Row]) -> Bool {
+  match reason {
+    :unreadable(_) | :bad_record(_) => false
+    :old_counter_failed(_) => Legacy.rainflow failed
+    :counters_disagree => any row in rows { row.old_bin != row.new_bin }
+    :never_changes => rainflow.is_level(recorded.samples)
+    :unknown_curve(name) => name == recorded.curve and Legacy.damage_per_cycle failed
+    :nonsense(_) => any Legacy.damage_per_cycle returned values { not damage.makes_sense(values) }
+  }
+}
+
 pub fn examine(take name: Text, path: Path, width: BinWidth) -> Gauge {
   claim result.name == old name
 
@@ -81,6 +93,16 @@ pub fn examine(take name: Text, path: Path, width: BinWidth) -> Gauge {
   claim if result.verdict is :assessed(estimate) {
     any record.load(from) returned recorded {
       from == path and counters_agree(recorded, width) and comes_from_curve(estimate, recorded)
+    }
+  }
+
+  // **A dead gauge isn't assessed, and a sound record always is.**
+  claim record.load.calls.size == 1
+  claim before record.load(from) { from == path }
+  claim record.load failed or any record.load returned recorded {
+    match result.verdict {
+      :assessed(_) => not rainflow.is_level(recorded.samples)
+      :unassessed(reason) => applies(reason, recorded, result.rows)
     }
   }
 
@@ -107,6 +129,16 @@ fn assess(take name: Text, recorded: Record, width: BinWidth) -> Gauge {
     counters_agree(recorded, width) and comes_from_curve(estimate, recorded)
   }
 
+  claim match result.verdict {
+    :assessed(_) => not rainflow.is_level(recorded.samples)
+    :unassessed(reason) => applies(reason, recorded, result.rows)
+  }
+
+  // The old counter can only fail over this record.
+  claim before Legacy.rainflow(samples, asked_width) {
+    samples == recorded.samples and asked_width == width
+  }
+
   old_bins = Legacy.rainflow(recorded.samples, width) catch glue.LibraryError(e) {
     return Gauge { name, rows: [], verdict: :unassessed(:old_counter_failed(e.message)) }
   }
@@ -119,6 +151,7 @@ fn assess(take name: Text, recorded: Record, width: BinWidth) -> Gauge {
 
   rows = histogram.compare(old_bins, new_bins)
   prove histogram.sets_side_by_side(rows, old_bins, recorded.samples, width)
+  proof histogram.no_rows_means_no_cycles(rows, old_bins, recorded.samples, width)
   verdict = judge(recorded, cycles, rows)
   Gauge { name, rows, verdict }
 }
@@ -126,7 +159,13 @@ fn assess(take name: Text, recorded: Record, width: BinWidth) -> Gauge {
 fn judge(recorded: Record, cycles: Cycles, rows: [Row]) -> Verdict {
   proved require swings.reduces_to(recorded.samples, cycles.full, cycles.leftover)
   proved require not cycles.full.has(0)
-  claim if result is :assessed(_) { not rows.any(row => row.differs()) }
+  proved require rows.any(row => row.differs())
+    or rows.is_empty() == rainflow.is_level(recorded.samples)
+  claim match result {
+    :assessed(_) => not rows.any(row => row.differs()) and not rainflow.is_level(recorded.samples)
+    :unassessed(reason) => applies(reason, recorded, rows)
+  }
+
   claim if result is :assessed(estimate) { comes_from_curve(estimate, recorded) }
 
   if rows.any(row => row.differs()) { return :unassessed(:counters_disagree) }

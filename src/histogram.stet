@@ -1,6 +1,6 @@
 // Sorts cycles into bins, and sets the old counter's bins beside the new one's.
 import ./astm
-import ./units { BinWidth, Range, Stress }
+import ./units { BinWidth, Range, Stress, max_stress }
 
 // Bin i holds the ranges from i * width up to, but not including, (i + 1) * width.
 pub data Bin { full: Size = 0, half: Size = 0 }
@@ -98,4 +98,26 @@ pub spec fn sets_side_by_side(
         != (bin_at(old_bins, index) == Bin {} and is_standard_bin(Bin {}, index, samples, width))
     })
     and every i in 1..rows.size { rows[i - 1].index < rows[i].index }
+}
+
+pub proof fn no_rows_means_no_cycles(
+  rows: [Row],
+  old_bins: [Bin],
+  samples: [Stress],
+  width: BinWidth,
+) {
+  spec counted = astm.cycles(samples)
+
+  require sets_side_by_side(rows, old_bins, samples, width)
+  require every range in counted.half { 0 <= range <= 2 * max_stress }
+
+  claim if rows.is_empty() { counted.half.is_empty() }
+  claim if counted.full.is_empty() and counted.half.is_empty() {
+    every row in rows { row.old_bin != row.new_bin }
+  }
+
+  if counted.half.first() is some(range) {
+    prove not is_standard_bin(Bin {}, range / width, samples, width)
+    prove rows_have(rows, range / width)
+  }
 }

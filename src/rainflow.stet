@@ -33,6 +33,10 @@ spec fn is_drawn_from(points: [Stress], samples: [Stress]) -> Bool {
     and every point in points { samples.has(point) }
 }
 
+pub spec fn is_level(samples: [Stress]) -> Bool {
+  every sample in samples { sample == samples[0] }
+}
+
 fn distance(a: Stress, b: Stress) -> Range { max(a, b) - min(a, b) }
 
 // The first and last samples count too, and a level stretch counts once.
@@ -41,10 +45,12 @@ fn peaks_and_valleys(samples: [Stress]) -> List<Stress> {
   claim zigzags(result) and is_drawn_from(result, samples)
   claim travel(result) == travel(samples)
   claim swings.reduces_to(samples, [], result)
+  claim (result.size < 2) == is_level(samples)
 
   var points = List<Stress>()
   for at, sample in samples {
     invariant zigzags(points) and is_drawn_from(points, samples[..at])
+    invariant (points.size < 2) == is_level(samples[..at])
     invariant points == astm.reversals(samples[..at])
     invariant astm.slope(samples[..at])
       == if points is [.., a, b] { (Int(b) - a).sign() } else { 0 }
@@ -85,6 +91,10 @@ pub fn count(samples: [Stress]) -> Cycles {
   claim zigzags(result.leftover) and has_no_full_cycle(result.leftover)
   claim not result.full.has(0)
   claim is_drawn_from(result.leftover, samples)
+
+  // There's nothing to count just when the stress never changes.
+  claim (result.leftover.size < 2) == is_level(samples)
+  claim if is_level(samples) { result.full.is_empty() }
 
   points = peaks_and_valleys(samples)
   var full = List<Range>(), stack = List<Stress>()
