@@ -1,7 +1,7 @@
 // rainflow [--bin-width MPA] RECORD...
 import cli
 import io
-import ./gauge
+import ./gauge { Gauge }
 import ./report
 import ./units { BinWidth, kpa_per_mpa }
 
@@ -18,14 +18,54 @@ data Options {
 
 Options is cli.Cli { records as "RECORD", bin_width as "--bin-width MPA" }
 
+// Whether the gauges are what was found in the files, one for each and in the same order.
+spec fn were_examined(gauges: [Gauge], files: [cli.File], width: BinWidth) -> Bool {
+  gauges.size == files.size and every i, file in files {
+    gauges[i].name == file.text() and any gauge.examine(_, path, used_width) returned examined {
+      path == file.path() and used_width == width and identical(examined, gauges[i])
+    }
+  }
+}
+
+fn examine_all(files: [cli.File], width: BinWidth) -> List<Gauge> {
+  claim were_examined(result, files, width)
+
+  var gauges = List<Gauge>()
+  for at, file in files {
+    invariant were_examined(gauges, files[..at], width)
+
+    gauges.push(gauge.examine(file.text(), file.path(), width))
+  }
+
+  gauges
+}
+
 fn main() -> u8 {
+  // **Every location that's named reaches the report,** which is all that's printed. **The exit
+  // code is 0 just when all were assessed.**
+  claim cli.read<Options> failed
+    or (io.write_stdout failed and result == 3)
+    or any cli.read<Options> returned options {
+      any report.whole(gauges, width) returned text {
+        width == options.bin_width.units * 100
+          and were_examined(gauges, options.records, width)
+          and io.printed() == text.bytes
+          and result
+            == if gauges.any(examined => examined.verdict is :unassessed(_)) { 1 } else { 0 }
+      }
+    }
+
   options = cli.read<Options>("rainflow") catch e { return cli.report(e) }
   width = BinWidth(options.bin_width.units * kpa_per_mpa / 10)
-  gauges = options.records.map(file => gauge.examine(file.text(), file.path(), width))
+  gauges = examine_all(options.records, width)
+  prove width == options.bin_width.units * 100
 
   io.write_stdout(report.whole(gauges, width)) catch e {
     return io.report(3, "rainflow: the report is incomplete: {e}")
   }
 
+  prove any report.whole(_, _) returned text { io.printed() == text.bytes }
+  prove any report.whole(reported, _) returned _ { identical(reported, gauges) }
+  prove were_examined(gauges, options.records, width)
   if gauges.all(examined => examined.verdict is :assessed(_)) { 0 } else { 1 }
 }
