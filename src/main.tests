@@ -1,4 +1,5 @@
 // These tests run the real main, with the real C module, on a simulated machine.
+import glue
 import server/scenarios { CommandResult, run_command, write_file }
 import ./histogram { Bin }
 import ./legacy { Legacy }
@@ -73,6 +74,24 @@ test "a location that can't be assessed says why, and the others go on" with sce
     expect result.stdout.contains("UNASSESSED: {reason}")
     expect result.stdout.contains("UNASSESSED: can't read \"missing\": no such file or folder")
     expect result.stdout.count("Damage: ") == 1
+  })
+}
+
+test "a fault in the C module leaves that location unassessed, and the others go on"
+    with scenarios {
+  with_tool(() => {
+    Legacy.rainflow.answer_next(glue.LibraryError { message: "no memory" })
+    Legacy.damage_per_cycle.answer_next([1e-7, 0.0, 1e-7, 1e-7])
+    expect summary("swing astm swing") == """
+      UNASSESSED, and not known to be healthy
+        swing: the old counter failed: no memory
+        astm: the curve gives less damage, 0, for 80 MPa than for a smaller range
+
+      Locations by damage per hour, worst first
+      Rank  Location  Curve       Hours     Damage   Per hour
+         1  swing     bolted  0.0005556  5.000e-07  9.000e-04
+
+      """
   })
 }
 

@@ -30,11 +30,32 @@ fn explain(reason: Reason) -> Text {
   })
 }
 
-fn histogram_table(name: Str, rows: [Row], width: BinWidth) -> Text {
+// Whether the line has both counters' counts, and names the gauge just when they differ.
+spec fn is_line_for(line: [Text], row: Row, name: Str) -> Bool {
+  line is [_, _, old_full, new_full, old_half, new_half, mark]
+    and old_full == "{row.old_bin.full}"
+    and new_full == "{row.new_bin.full}"
+    and old_half == "{row.old_bin.half}"
+    and new_half == "{row.new_bin.half}"
+    and mark == if row.old_bin == row.new_bin { "" } else { "DIFFERENT in {name}" }
+}
+
+// Whether the text has a table with a line for each of the gauge's rows, below its headings.
+spec fn shows_rows(text: [u8], examined: Gauge) -> Bool {
+  any unicode.format_table(cells, _) returned table_text {
+    text.contains(table_text)
+      and cells.size == examined.rows.size + 1
+      and every i, row in examined.rows { is_line_for(cells[i + 1], row, examined.name) }
+  }
+}
+
+fn histogram_table(examined: Gauge, width: BinWidth) -> Text {
+  claim shows_rows(result, examined)
+
   var cells: List<List<Text>> = [
     ["From MPa", "Below", "Old full", "New full", "Old half", "New half"],
   ]
-  for row in rows {
+  for row in examined.rows {
     low = row.index * width
     cells.push([
       mpa(low),
@@ -43,7 +64,7 @@ fn histogram_table(name: Str, rows: [Row], width: BinWidth) -> Text {
       "{row.new_bin.full}",
       "{row.old_bin.half}",
       "{row.new_bin.half}",
-      if row.differs() { "DIFFERENT in {name}" } else { "" },
+      if row.differs() { "DIFFERENT in {examined.name}" } else { "" },
     ])
   }
 
@@ -51,9 +72,11 @@ fn histogram_table(name: Str, rows: [Row], width: BinWidth) -> Text {
 }
 
 fn section(examined: Gauge, width: BinWidth) -> Text {
+  claim examined.rows.is_empty() or shows_rows(result, examined)
+
   var text = "Gauge {printf.replace_control_chars(examined.name)}\n"
   if not examined.rows.is_empty() {
-    text.add(histogram_table(examined.name, examined.rows, width))
+    text.add(histogram_table(examined, width))
     differences = examined.rows.count(row => row.differs())
     text.add(
       if differences == 0 {
@@ -72,18 +95,47 @@ fn section(examined: Gauge, width: BinWidth) -> Text {
   text
 }
 
+fn unassessed_line(name: Str, reason: Reason) -> Text {
+  claim result.starts_with("  {printf.replace_control_chars(name)}: ")
+
+  "  {printf.replace_control_chars(name)}: {explain(reason)}\n"
+}
+
 fn unassessed_list(gauges: [Gauge]) -> Text {
-  var lines = ""
-  for examined in gauges {
+  claim every examined in gauges {
     if examined.verdict is :unassessed(reason) {
-      lines.add("  {printf.replace_control_chars(examined.name)}: {explain(reason)}\n")
+      result.contains(unassessed_line(examined.name, reason))
+    }
+  }
+
+  var lines = ""
+  for at, examined in gauges {
+    invariant every done in gauges[..at] {
+      if done.verdict is :unassessed(reason) { lines.contains(unassessed_line(done.name, reason)) }
+    }
+
+    if examined.verdict is :unassessed(reason) {
+      line = unassessed_line(examined.name, reason)
+      proof joining_keeps_parts(lines, line)
+      lines.add(line)
     }
   }
 
   if lines.is_empty() { "" } else { "UNASSESSED, and not known to be healthy\n{lines}\n" }
 }
 
+// Whether the text ends in a table, with a line for each place below its headings, in order.
+spec fn shows_places(text: [u8], places: [Place]) -> Bool {
+  any unicode.format_table(cells, _) returned table_text {
+    text.ends_with(table_text) and cells.size == places.size + 1 and every i, place in places {
+      cells[i + 1].size == 6 and cells[i + 1][0] == "{place.rank}" and cells[i + 1][1] == place.name
+    }
+  }
+}
+
 fn ranking_table(places: [Place]) -> Text {
+  claim places.is_empty() or shows_places(result, places)
+
   if places.is_empty() { return "No location could be ranked.\n" }
 
   var cells: List<List<Text>> = [["Rank", "Location", "Curve", "Hours", "Damage", "Per hour"]]
@@ -105,7 +157,28 @@ fn ranking_table(places: [Place]) -> Text {
 
 // The unassessed locations go above the ranking, since its foot is where the healthy ones are.
 pub fn whole(gauges: [Gauge], width: BinWidth) -> Text {
+  // **Every bin of every gauge is shown.**
+  claim every examined in gauges { examined.rows.is_empty() or shows_rows(result, examined) }
+
+  // **Every location is there, as unassessed or in the ranking.**
+  claim every examined in gauges {
+    if examined.verdict is :unassessed(reason) {
+      result.contains(unassessed_line(examined.name, reason))
+    }
+  }
+
+  claim any ranking.rank(ranked) returned places {
+    identical(ranked, gauges) and (places.is_empty() or shows_places(result, places))
+  }
+
   var text = ""
   for examined in gauges { text.add("{section(examined, width)}\n") }
   text + unassessed_list(gauges) + ranking_table(ranking.rank(gauges))
+}
+
+proof fn joining_keeps_parts(first: [u8], second: [u8]) {
+  claim (first + second).contains(second)
+  claim every part: List<u8> {
+    if first.contains(part) or second.contains(part) { (first + second).contains(part) }
+  }
 }
