@@ -3,6 +3,7 @@ import glue
 import server/scenarios { CommandResult, run_command, write_file }
 import ./histogram { Bin }
 import ./legacy { Legacy }
+import ./units { Range, Stress }
 
 fn record_of(samples: Str, curve: Str = "bolted") -> Text {
   "curve: {curve}\nhertz: 1\n{samples.replace(" ", "\n")}\nend: {samples.words().count()}\n"
@@ -150,5 +151,77 @@ test "a wrong command line exits with 2" with scenarios {
   with_tool(() => {
     result = run_command(arguments)
     expect result.exit_code == 2 and result.stdout == ""
+  })
+}
+
+// Few stresses, so that swings tie. From -300 to 300 is past the end of two of the curves.
+type Level = Int where -3 <= it <= 3
+type Levels = List<Level> where 2 <= it.size <= 12
+type Hertz = Int where 1 <= it <= 3
+type Curve = plate | bolted | stiffener | coverplate | riveted
+type Saved = whole | twice_over | cut_short | missing
+data Location { levels: Levels, hertz: Hertz, curve: Curve, saved: Saved }
+type Bridge = List<Location> where 1 <= it.size <= 5
+
+fn save(name: Str, location: Location) {
+  if location.saved is :missing { return }
+  levels = if location.saved is :twice_over {
+    location.levels + location.levels
+  } else {
+    location.levels
+  }
+
+  end = if location.saved is :cut_short { "" } else { "end: {levels.size}\n" }
+  lines = levels.map(level => "{level * 100}\n").join("")
+  write_file(name, "curve: {location.curve.name}\nhertz: {location.hertz}\n{lines}{end}")
+}
+
+// The damage by the C module alone, with each half cycle as a half.
+fn old_damage(curve: Str, samples: [Stress]) -> F64? {
+  var sum = 0.0
+  for index, bin in Legacy.rainflow(samples, 100_000) catch _ { panic("the old counter failed") } {
+    value = (Legacy.damage_per_cycle(curve, [Range(index * 100_000)]) catch _ { return none })[0]
+    if value < 0.0 { return none }
+    sum += value * (F64(bin.full) + F64(bin.half) / 2.0)
+  }
+
+  sum
+}
+
+// A pass does the damage that playing it again would add. It's none for an unassessed location.
+fn model_per_hour(location: Location) -> F64? {
+  if location.saved is :cut_short | :missing { return none }
+  if location.levels.min() == location.levels.max() { return none }
+  samples = location.levels.map(level => Stress(level * 100_000))
+  once = try old_damage(location.curve.name, samples)
+  twice = try old_damage(location.curve.name, samples + samples)
+  (twice - once) * 3600.0 * F64(location.hertz) / F64(samples.size)
+}
+
+test "the whole report agrees with a model that only uses the C module" (bridge: Bridge)
+    with scenarios {
+  with_tool(() => {
+    names = List.filled_by(bridge.size, at => "at{at}")
+    for at, location in bridge { save(names[at], location) }
+    expected = bridge.map(location => model_per_hour(location))
+
+    result = run_command(names.join(" "))
+    expect result.exit_code == if expected.all(per_hour => per_hour is not none) { 0 } else { 1 }
+
+    (above, below) = result.stdout.cut_text("Per hour\n")
+    ranked = (below else "").lines().map(line => line.words().list())
+    expect ranked.size == expected.count(per_hour => per_hour is not none)
+    for at, name in names {
+      expect above.count("\n  {name}: ") == Int(expected[at] is none)
+      per_hour = expected[at] else continue
+      line = ranked.first_where(words => words[1] == name) else panic("{name} isn't ranked")
+      expect line[2] == bridge[at].curve.name
+
+      // The report has four digits, and floats can't tell an exact tie.
+      expect line[5].to_float() is some(shown) and shown.is_near(per_hour, per_hour * 5.01e-4)
+      worse = expected.count(other => other is some(rate) and rate > per_hour * (1.0 + 1e-9))
+      as_bad = expected.count(other => other is some(rate) and rate > per_hour * (1.0 - 1e-9))
+      expect line[0].to_int() is some(rank) and worse < rank <= as_bad
+    }
   })
 }

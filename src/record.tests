@@ -1,3 +1,5 @@
+import system { FakeDisk }
+
 fn parse(contents: [u8]) -> Record {
   var parser = Parser {}
   for line in contents.split('\n') { parser.add_line(line) }
@@ -52,4 +54,33 @@ test "a damaged byte never changes the number of samples unnoticed" (position: u
   contents[Int(position) % whole.size] = byte
   record = parse(contents) catch _ { return }
   expect record.samples.size == 3
+}
+
+test "a sample's line that's lost or doubled is noticed" {
+  (line, copies) = (each(" 12.5 \n", "-3\n", "1e2\n"), each(0, 2))
+  expect parse(whole.replace(line, line.repeat(copies))) fails BadRecord {
+    problem: :wrong_count,
+    ..,
+  }
+}
+
+// It takes several reads, and its lines are of many lengths, so that some are split between two.
+const long_samples = List.filled_by(30_000, at => Stress(at * at % 20_000_001 - 10_000_000))
+
+fn disk_with_long_record() -> FakeDisk {
+  lines = long_samples.map(stress => "{Thousandths.units(stress).text()}\r\n").join("")
+  var disk = FakeDisk.new()
+  disk.write_file("long", "curve: plate\r\nhertz: 50\r\n{lines}end: {long_samples.size}\r\n")
+  disk
+}
+
+with Fs, Disk, FileInfo, FileControl = disk_with_long_record()
+
+test "a long file reads back sample for sample" {
+  expect load("long") == Record { curve: "plate", sample_rate: 50_000, samples: long_samples }
+}
+
+test "a disk that fails at any call makes the record unreadable, and not shorter" {
+  Fs.failing_calls = [each(0..9)]  // Loading it makes nine calls.
+  expect load("long") fails io.Error { .. }
 }
