@@ -32,6 +32,11 @@ pub fn rank(gauges: [Gauge]) -> List<Place> {
 
   claim every i in 1..result.size { result[i - 1].rank <= result[i].rank }
 
+  // A rank is one more than the number of locations that are worse.
+  claim every place in result {
+    place.rank == 1 + result.count(other => other.estimate.per_hour > place.estimate.per_hour)
+  }
+
   assessed = gauges.filter_map(examined => {
     :assessed(estimate) = examined.verdict else return none
     (examined.name, estimate)
@@ -51,6 +56,10 @@ pub fn rank(gauges: [Gauge]) -> List<Place> {
       every b in places {
         (a.rank < b.rank) == (a.estimate.per_hour > b.estimate.per_hour)
       }
+    }
+
+    invariant every place in places {
+      place.rank == 1 + places.count(other => other.estimate.per_hour > place.estimate.per_hour)
     }
 
     position = if places.last() is some(above) and above.estimate.per_hour == estimate.per_hour {

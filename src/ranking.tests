@@ -19,3 +19,17 @@ test "the worst comes first, ties share a rank, and the unassessed have none" {
 }
 
 expect rank([]).is_empty()
+
+type FewRates = Int where 0 <= it <= 2
+
+test "locations that tie stay in the order given" (rates: List<FewRates>) {
+  places = rank(List.filled_by(rates.size, at => assessed("{at}", rates[at])))
+  var expected = List<Text>()
+  for rate in reverse 0..3 {
+    for at, given in rates {
+      if given == rate { expected.push("{at}") }
+    }
+  }
+
+  expect places.map(place => place.name) == expected
+}
