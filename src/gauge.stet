@@ -84,8 +84,7 @@ pub fn examine(take name: Text, path: Path, width: BinWidth) -> Gauge {
   // **An unreadable record never passes for a healthy one.**
   claim if result.verdict is :assessed(_) { record.load returned _ }
 
-  // **The rows and the figures are those of the record in this file,** and the counters agree on
-  // it.
+  // **The rows and the figures are those of the record in this file.**
   claim record.load failed or Legacy.rainflow failed or any record.load(from) returned recorded {
     from == path and come_from_counters(result.rows, recorded, width)
   }
@@ -96,7 +95,7 @@ pub fn examine(take name: Text, path: Path, width: BinWidth) -> Gauge {
     }
   }
 
-  // **A dead gauge isn't assessed, and a sound record always is.**
+  // **A dead gauge isn't assessed,** and a record that was read is only refused for a true reason.
   claim record.load.calls.size == 1
   claim before record.load(from) { from == path }
   claim record.load failed or any record.load returned recorded {

@@ -118,6 +118,5 @@ pub proof fn no_rows_means_no_cycles(
 
   if counted.half.first() is some(range) {
     prove not is_standard_bin(Bin {}, range / width, samples, width)
-    prove rows_have(rows, range / width)
   }
 }

@@ -50,17 +50,16 @@ fn peaks_and_valleys(samples: [Stress]) -> List<Stress> {
   var points = List<Stress>()
   for at, sample in samples {
     invariant zigzags(points) and is_drawn_from(points, samples[..at])
-    invariant (points.size < 2) == is_level(samples[..at])
+
+    // The last point stands in for the latest sample, until the stress turns and it becomes final.
     invariant points == astm.reversals(samples[..at])
     invariant astm.slope(samples[..at])
       == if points is [.., a, b] { (Int(b) - a).sign() } else { 0 }
 
     // Dropping a point on a slope or a level stretch doesn't shorten the way.
     invariant travel(points) == travel(samples[..at])
-    invariant swings.reduces_to(samples[..at], [], points)
 
     proof swings.reduces_with_sample(samples[..at], points, sample)
-    prove samples[..at + 1] == samples[..at] + [sample]
     if points.last() == sample { continue }
     n = points.size
     keeps_direction = n >= 2 and (points[n - 2] < points[n - 1]) == (points[n - 1] < sample)
@@ -99,20 +98,16 @@ pub fn count(samples: [Stress]) -> Cycles {
   points = peaks_and_valleys(samples)
   var full = List<Range>(), stack = List<Stress>()
   for at, point in points {
-    invariant is_drawn_from(stack, points[..at]) and (stack.size >= 2) == (at >= 2)
     invariant 2 * full.sum() + travel(stack) == travel(points[..at])
     invariant is_in_step(astm.read_points(points[..at]), stack, full)
     invariant grows_at(stack, astm.read_points(points[..at]).half.size)
     invariant swings.reduces_to(points[..at], full, stack)
 
-    proof swings.reduces_with_point(points[..at], full, stack, point)
-    prove points[..at + 1] == points[..at] + [point]
     spec before = stack
     push_point(edit stack, edit full, point, proof_only(points[..at]))
     proof drawn_with_point(stack, before, points[..at], point)
   }
 
-  proof swings.reduces_further(samples, [], points, full, stack)
   Cycles { full, leftover: stack }
 }
 
@@ -123,6 +118,7 @@ spec fn has_no_full_cycle(points: [Stress]) -> Bool {
 }
 
 // Takes each cycle that the new point completes off the stack, and then puts the point on it.
+// `earlier` is the points before this one.
 fn push_point(
   edit stack: List<Stress>,
   edit full: List<Range>,

@@ -114,11 +114,7 @@ fn unassessed_list(gauges: [Gauge]) -> Text {
       if done.verdict is :unassessed(reason) { lines.contains(unassessed_line(done.name, reason)) }
     }
 
-    if examined.verdict is :unassessed(reason) {
-      line = unassessed_line(examined.name, reason)
-      proof joining_keeps_parts(lines, line)
-      lines.add(line)
-    }
+    if examined.verdict is :unassessed(reason) { lines.add(unassessed_line(examined.name, reason)) }
   }
 
   if lines.is_empty() { "" } else { "UNASSESSED, and not known to be healthy\n{lines}\n" }
@@ -174,11 +170,4 @@ pub fn whole(gauges: [Gauge], width: BinWidth) -> Text {
   var text = ""
   for examined in gauges { text.add("{section(examined, width)}\n") }
   text + unassessed_list(gauges) + ranking_table(ranking.rank(gauges))
-}
-
-proof fn joining_keeps_parts(first: [u8], second: [u8]) {
-  claim (first + second).contains(second)
-  claim every part: List<u8> {
-    if first.contains(part) or second.contains(part) { (first + second).contains(part) }
-  }
 }

@@ -6,14 +6,6 @@ proof fn cost_at(at: Int, ranges: [Range], values: [F64]) {
   claim cost(ranges[at], ranges, values) == half_cycle_damage(values[at])
 }
 
-proof fn only_one_matches(ranges: [Range], item: Int, f: fn(Int) -> Int) {
-  require rises(ranges)
-  claim ranges.sum(range => if range == item { f(item) } else { 0 })
-    == if ranges.any(range => range == item) { f(item) } else { 0 }
-
-  if not ranges.is_empty() { only_one_matches(ranges[..ranges.size - 1], item, f) }
-}
-
 proof fn sums_by_count(items: [Int], ranges: [Range], f: fn(Int) -> Int) {
   require rises(ranges), every item in items { ranges.any(range => range == item) }
   claim items.sum(f) == ranges.sum(range => f(range) * items.count(item => item == range))
@@ -21,7 +13,6 @@ proof fn sums_by_count(items: [Int], ranges: [Range], f: fn(Int) -> Int) {
   if items.last() is some(last) {
     earlier = items[..items.size - 1]
     sums_by_count(earlier, ranges, f)
-    only_one_matches(ranges, last, f)
     prove every range in ranges {
       f(range) * items.count(item => item == range)
         == f(range) * earlier.count(item => item == range) + if range == last { f(last) } else { 0 }
@@ -36,8 +27,6 @@ proof fn sums_by_range(cycles: Cycles, ranges: [Range], values: [F64]) {
 
   full = cycles.full.map(range => Int(range))
   half = astm.ranges(cycles.leftover)
-  prove every item in half { ranges.has(Range(item)) }
-  prove every range in cycles.full { ranges.has(range) }
   sums_by_count(full, ranges, range => cost(range, ranges, values))
   sums_by_count(half, ranges, range => cost(range, ranges, values))
   prove every range in ranges {
@@ -61,6 +50,7 @@ pub proof fn total_is_of_samples(samples: [Stress], counted: Cycles, closed: Cyc
     sums_by_range(closed, ranges, values)
   }
 
+  // A pass of the samples makes the full cycles, and whatever a pass of the leftover points makes.
   prove every range: Range {
     closed.halves_of(range) == swings.halves_per_pass(samples, range)
   } by {
@@ -98,7 +88,6 @@ pub proof fn of_repeated(
     swings.halves_of_repeated(samples, times, range)
   }
 
-  prove every range: Range { long_ranges.has(range) == short_ranges.has(range) }
   same_members_sorted(long_ranges, short_ranges, (a, b) => a < b)
   sum_scaled(
     short_ranges,

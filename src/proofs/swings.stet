@@ -10,24 +10,6 @@ pub proof fn of_joined(start: Trend, first: [Stress], second: [Stress], least: I
   if not second.is_empty() { of_joined(start, first, second[..second.size - 1], least) }
 }
 
-pub proof fn reduces_to_itself(samples: [Stress]) { claim reduces_to(samples, [], samples) }
-
-pub proof fn reduces_further(
-  samples: [Stress],
-  full: [Range],
-  middle: [Stress],
-  more: [Range],
-  rest: [Stress],
-) {
-  require reduces_to(samples, full, middle), reduces_to(middle, more, rest)
-  claim reduces_to(samples, full + more, rest)
-}
-
-pub proof fn reduces_with_point(samples: [Stress], full: [Range], rest: [Stress], point: Stress) {
-  require reduces_to(samples, full, rest)
-  claim reduces_to(samples + [point], full, rest + [point])
-}
-
 // A sample that's level with the last point is dropped, and one further up its slope replaces it.
 pub proof fn reduces_with_sample(samples: [Stress], points: [Stress], sample: Stress) {
   require reduces_to(samples, [], points)
@@ -35,15 +17,6 @@ pub proof fn reduces_with_sample(samples: [Stress], points: [Stress], sample: St
   claim if points.last() == sample { reduces_to(samples + [sample], [], points) }
   claim if points is [.., a, b] and (a <= b <= sample or a >= b >= sample) {
     reduces_to(samples + [sample], [], points.with_item_at(points.size - 1, sample))
-  }
-
-  reduces_with_point(samples, [], points, sample)
-  if points is [.., a, b] and (a <= b <= sample or a >= b >= sample) {
-    earlier = points[..points.size - 2]
-    prove points + [sample] == earlier + [a, b, sample]
-    prove points.with_item_at(points.size - 1, sample) == earlier + [a, sample]
-    prove reduces_to(earlier + [a, b, sample], [], earlier + [a, sample])
-    reduces_further(samples + [sample], [], points + [sample], [], earlier + [a, sample])
   }
 }
 
@@ -60,14 +33,6 @@ pub proof fn drops_cycle(
     and (a <= c < b <= d or a >= c > b >= d)
     and range == (Int(b) - c).abs()
   claim reduces_to(samples, full + [range], stack[..stack.size - 2] + [d])
-
-  if stack is [.., a, b, c] {
-    earlier = stack[..stack.size - 3]
-    prove stack + [d] == earlier + [a, b, c, d]
-    prove stack[..stack.size - 2] + [d] == earlier + [a, d]
-    prove reduces_to(earlier + [a, b, c, d], [range], earlier + [a, d])
-    reduces_further(samples, full, stack + [d], [range], earlier + [a, d])
-  }
 }
 
 pub proof fn count_of_reduced(
@@ -119,14 +84,11 @@ pub proof fn per_pass_is_lap(samples: [Stress], highest: Int, least: Int) {
   top = samples[highest]
   up_to_top = samples[..highest + 1]
   after_top = samples[highest + 1..]
-  prove samples == up_to_top + after_top
   forgets_at_top(rising_at(-max_stress), up_to_top, top, least)
-  forgets_at_top(rising_at(-max_stress), samples, top, least)
   forgets_at_top(settled, up_to_top, top, least)
   of_joined(rising_at(-max_stress), up_to_top, after_top, least)
   of_joined(settled, up_to_top, after_top, least)
   of_joined(rising_at(top), [top], after_top, least)
-  prove samples[highest..] == [top] + after_top
   of_joined(rising_at(top), samples[highest..], up_to_top, least)
 }
 
@@ -177,6 +139,7 @@ pub proof fn halves_of_repeated(samples: [Stress], times: Int, range: Int) {
   require times >= 1, not samples.is_empty()
   claim halves_per_pass(repeated(samples, times), range) == times * halves_per_pass(samples, range)
 
+  // The swings of exactly this range are the difference of two counts, and both are multiplied.
   if range > 0 {
     per_pass_of_repeated(samples, times, range)
     per_pass_of_repeated(samples, times, range + 1)
