@@ -11,6 +11,8 @@
 - **Is a location ranked when the counters disagree about it?** Taken as no: it's unassessed.
 - **Is a record whose stress never changes healthy?** Taken as no, since a dead gauge writes the
   same thing: it's unassessed.
+- **What of a gauge that dies partway through its record?** Its level stretch looks like a quiet
+  bridge, so it's taken as one: the location is assessed, and those hours lower its damage per hour.
 
 ## Rules that must always hold
 1. The old and new counters agree in every bin, in full cycles and in half cycles.
