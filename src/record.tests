@@ -1,4 +1,5 @@
 import system { FakeDisk }
+import tasks
 
 fn parse(contents: [u8]) -> Record {
   var parser = Parser {}
@@ -83,4 +84,18 @@ test "a long file reads back sample for sample" {
 test "a disk that fails at any call makes the record unreadable, and not shorter" {
   Fs.failing_calls = [each(0..9)]  // Loading it makes nine calls.
   expect load("long") fails io.Error { .. }
+}
+
+const megabyte = 1_000_000
+
+// Loads the record as a machine would whose memory is much smaller than the file.
+fn load_in_little_memory(contents: [u8]) -> Record {
+  Fs.write_file("large", contents)
+  tasks.isolated(limits: tasks.Limits { memory: 6 * megabyte }, () => load("large"))
+}
+
+// A logger that sets aside its file's space, and then loses power, leaves zeros after its samples.
+test "a record that ends in more zeros than fit in memory is refused" {
+  contents = concat(["curve: plate\nhertz: 1\n0\n1\n", List.filled(24 * megabyte, u8(0))])
+  expect load_in_little_memory(contents) fails io.Error { reason: :too_large, line_number: 5, .. }
 }
