@@ -99,3 +99,16 @@ test "a record that ends in more zeros than fit in memory is refused" {
   contents = concat(["curve: plate\nhertz: 1\n0\n1\n", List.filled(24 * megabyte, u8(0))])
   expect load_in_little_memory(contents) fails io.Error { reason: :too_large, line_number: 5, .. }
 }
+
+type Cut = Int where 0 <= it < whole.size
+
+test "damage takes little memory, wherever it begins and whatever fills it" (cut: Cut, filler: u8) {
+  set_time_limit(120s)
+  contents = concat([whole.bytes[..cut], List.filled(12 * megabyte, filler)])
+  _ = load_in_little_memory(contents) catch e {
+    expect e is BadRecord(_) | io.Error(_)
+    return
+  }
+
+  panic("a record with no end was accepted")
+}
