@@ -2,6 +2,9 @@
 import io
 import ./units { Millihertz, Stress, Thousandths, kpa_per_mpa, max_stress }
 
+// A damaged file may have no line break for gigabytes, and a line is held in memory until it ends.
+const max_line_bytes = 1_000_000
+
 pub data Record { curve: Text, sample_rate: Millihertz, samples: List<Stress> }
   where samples.size >= 2
 
@@ -77,6 +80,6 @@ fn Parser.finish(take self) -> Record {
 
 pub fn load(path: Path) -> Record {
   var parser = Parser {}
-  io.reader(path).each_line(line => parser.add_line(line))
+  io.reader(path).each_line(max_line_bytes, line => parser.add_line(line))
   parser.finish()
 }

@@ -100,6 +100,13 @@ test "a record that ends in more zeros than fit in memory is refused" {
   expect load_in_little_memory(contents) fails io.Error { reason: :too_large, line_number: 5, .. }
 }
 
+test "a line can take a million bytes with its line break, and no more" {
+  Fs.write_file("fits", "{"#".repeat(megabyte - 1)}\n{whole}")
+  Fs.write_file("over", "{"#".repeat(megabyte)}\n{whole}")
+  expect load("fits") == parse(whole)
+  expect load("over") fails io.Error { reason: :too_large, line_number: 1, .. }
+}
+
 type Cut = Int where 0 <= it < whole.size
 
 test "damage takes little memory, wherever it begins and whatever fills it" (cut: Cut, filler: u8) {
