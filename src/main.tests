@@ -1,5 +1,6 @@
 // These tests run the real main, with the real C module, on a simulated machine.
 import glue
+import system
 import server/scenarios { CommandResult, run_command, write_file }
 import ./histogram { Bin }
 import ./legacy { Legacy }
@@ -143,6 +144,23 @@ test "names can't put control characters in the report" with scenarios {
     write_file("a\x1bb", record_of("0 1", curve: "c\x1bd"))
     output = run_command("'a\x1bb'").stdout
     expect output.contains("no curve named") and not output.contains("\x1b")
+  })
+}
+
+// These are in Latin-1, as an older logger or a zip file may leave them.
+test "names that aren't UTF-8 can be told apart in the ranking" with scenarios {
+  with_tool(() => {
+    milder = system.decode_file_name(concat(["pier-", [u8(0xd6)]]))
+    worse = system.decode_file_name(concat(["pier-", [u8(0xdc)]]))
+    write_file(milder, record_of("0 100"))
+    write_file(worse, record_of("0 200"))
+    expect summary("{milder} {worse}") == """
+      Locations by damage per hour, worst first
+      Rank  Location       Curve       Hours     Damage   Per hour
+         1  "pier-\\x\{dc}"  bolted  0.0005556  4.000e-06  7.200e-03
+         2  "pier-\\x\{d6}"  bolted  0.0005556  5.000e-07  9.000e-04
+
+      """
   })
 }
 
