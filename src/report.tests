@@ -1,0 +1,41 @@
+import system
+import ./histogram { Bin }
+
+// The lines that name a location: its heading, its rank, a bin that differs, and why it's
+// unassessed.
+fn lines_naming(file_name: [u8]) -> List<Text> {
+  name = system.decode_file_name(file_name)
+  estimate = Estimate { curve: "plate", hours: 1.0, damage: 0, per_hour: 0 }
+  ranked = whole([Gauge { name, rows: [], verdict: :assessed(estimate) }], 1)
+  row = Row { index: 0, old_bin: Bin { half: 1 }, new_bin: Bin {} }
+  refused = whole([Gauge { name, rows: [row], verdict: :unassessed(:counters_disagree) }], 1)
+
+  [ranked.lines()[0], ranked.lines()[5], refused.lines()[2], refused.lines()[7]]
+}
+
+fn expect_told_apart(a: [u8], b: [u8]) {
+  if a == b { return }
+  other_lines = lines_naming(b)
+  for at, line in lines_naming(a) {
+    expect line != other_lines[at]
+    expect not line.chars.any(c => c.is_unsafe_to_print())
+  }
+}
+
+test "names that differ in any byte look different" (start: List<u8>, a: u8, b: u8, end: List<u8>) {
+  expect_told_apart(concat([start, [a], end]), concat([start, [b], end]))
+}
+
+test "a character that can't be seen still sets a name apart" (name: List<u8>) {
+  unseen = each(" ", "\t", "\u{200f}", "\u{202e}")
+  expect_told_apart(name, concat([name, unseen]))
+}
+
+test "a name isn't taken for another that's printed with its spelling" (name: List<u8>) {
+  expect_told_apart(name, lines_naming(name)[0].trim_prefix("Gauge "))
+}
+
+test "an ordinary name is printed as it's given" {
+  name = each("records/deck.txt", "north pier (2)", `records\deck.txt`, "Опора 1", "橋")
+  expect lines_naming(name).all(line => line.contains(" {name}"))
+}
