@@ -1,5 +1,6 @@
 // Puts the findings into words and tables. Names may hold anything, so each is made safe to show.
 import printf
+import system
 import unicode
 import ./damage { Damage }
 import ./gauge { Estimate, Gauge, Reason }
@@ -14,6 +15,19 @@ fn scientific(value: F64) -> Text { printf.format_double(value, 'e', 3) }
 fn lives(amount: Damage) -> Text { scientific(damage.in_lives(amount)) }
 
 fn hours(estimate: Estimate) -> Text { printf.format_double(estimate.hours, 'g', 4) }
+
+// A location's name as it's printed. One that wouldn't show as it is goes in quotes, with escapes,
+// so that different names stay different.
+fn label(name: Str) -> Text {
+  is_plain = name == name.trim()
+    and not name.starts_with("\"")
+    and not name.chars.any(c => c.is_unsafe_to_print())
+  if is_plain { return name }
+
+  // unquoted_line escapes all but these two. quoted_line would cut a long name short.
+  escaped = system.unquoted_line(name.replace(`\`, `\\`).replace("\t", `\x09`))
+  "\"{escaped}\""
+}
 
 fn explain(reason: Reason) -> Text {
   printf.replace_control_chars(match reason {
@@ -37,7 +51,7 @@ spec fn is_line_for(line: [Text], row: Row, name: Str) -> Bool {
     and new_full == "{row.new_bin.full}"
     and old_half == "{row.old_bin.half}"
     and new_half == "{row.new_bin.half}"
-    and mark == if row.old_bin == row.new_bin { "" } else { "DIFFERENT in {name}" }
+    and mark == if row.old_bin == row.new_bin { "" } else { "DIFFERENT in {label(name)}" }
 }
 
 // Whether the text has a table with a line for each of the gauge's rows, below its headings.
@@ -64,7 +78,7 @@ fn histogram_table(examined: Gauge, width: BinWidth) -> Text {
       "{row.new_bin.full}",
       "{row.old_bin.half}",
       "{row.new_bin.half}",
-      if row.differs() { "DIFFERENT in {examined.name}" } else { "" },
+      if row.differs() { "DIFFERENT in {label(examined.name)}" } else { "" },
     ])
   }
 
@@ -74,7 +88,7 @@ fn histogram_table(examined: Gauge, width: BinWidth) -> Text {
 fn section(examined: Gauge, width: BinWidth) -> Text {
   claim examined.rows.is_empty() or shows_rows(result, examined)
 
-  var text = "Gauge {printf.replace_control_chars(examined.name)}\n"
+  var text = "Gauge {label(examined.name)}\n"
   if not examined.rows.is_empty() {
     text.add(histogram_table(examined, width))
     differences = examined.rows.count(row => row.differs())
@@ -96,9 +110,9 @@ fn section(examined: Gauge, width: BinWidth) -> Text {
 }
 
 fn unassessed_line(name: Str, reason: Reason) -> Text {
-  claim result.starts_with("  {printf.replace_control_chars(name)}: ")
+  claim result.starts_with("  {label(name)}: ")
 
-  "  {printf.replace_control_chars(name)}: {explain(reason)}\n"
+  "  {label(name)}: {explain(reason)}\n"
 }
 
 fn unassessed_list(gauges: [Gauge]) -> Text {
@@ -124,7 +138,9 @@ fn unassessed_list(gauges: [Gauge]) -> Text {
 spec fn shows_places(text: [u8], places: [Place]) -> Bool {
   any unicode.format_table(cells, _) returned table_text {
     text.ends_with(table_text) and cells.size == places.size + 1 and every i, place in places {
-      cells[i + 1].size == 6 and cells[i + 1][0] == "{place.rank}" and cells[i + 1][1] == place.name
+      cells[i + 1].size == 6
+        and cells[i + 1][0] == "{place.rank}"
+        and cells[i + 1][1] == label(place.name)
     }
   }
 }
@@ -139,7 +155,7 @@ fn ranking_table(places: [Place]) -> Text {
     estimate = place.estimate
     cells.push([
       "{place.rank}",
-      place.name,
+      label(place.name),
       estimate.curve,
       hours(estimate),
       lives(estimate.damage),
