@@ -6,6 +6,11 @@
   show 30% more damage per hour than recorded once, on a curve of slope 3. So the histograms show
   the half cycles as they are, but for damage they're closed into whole cycles, as if the record
   began again where it ends. A short record that only drifts is then charged for the way back too.
+- **Does "ran longer" cover a record that caught something more?** Taken as no: only whole repeats
+  are sure to tie. A steady vibration scores 33% more over 1.5 periods than over 1, and 0.05% more
+  over 1,000.5 than over 1,000, which is enough to rank it higher. A drift of 45 MPa an hour scores
+  43 times more over four hours than over one, since it looks like a real swing. The alternatives
+  are to rank only records of one length, or to let close figures share a rank.
 - **Can a location have several gauges or records?** Taken as no. One file is one gauge at one
   location, and the file's name names both, so even a file that can't be opened has a location.
 - **Is a location ranked when the counters disagree about it?** Taken as no: it's unassessed.

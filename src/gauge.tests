@@ -43,6 +43,23 @@ test "the same traffic has exactly the same damage per hour, however long or fas
   expect damage_per_hour(samples + List.filled(times, Stress(2))) <= once
 }
 
+fn damage_in(samples: [Stress]) -> Damage {
+  :assessed(estimate) = verdict_on(samples) else panic("it should be assessed")
+  estimate.damage
+}
+
+// Such a record can rank above or below the whole repeats, as NOTES.md says. This is by how much.
+test "stopping partway through a repeat adds no more than one repeat's damage" (
+  mpa: List<OnCurve>,
+  times: Times,
+  stop: u8,
+) {
+  samples = mpa.map(value => Stress(value * 1000)) + [1, 2]
+  once = damage_in(samples)
+  partway = damage_in(repeated(samples, times - 1) + samples[..Int(stop) % samples.size])
+  expect once * (times - 1) <= partway <= once * times
+}
+
 expect verdict_on([5, 5, 5]) is :unassessed(:never_changes)
 expect verdict_on([0, 1], curve: "riveted") == :unassessed(:unknown_curve("riveted"))
 expect verdict_on([0, 9_999_000, 0]) is :unassessed(:nonsense(_))
