@@ -18,6 +18,14 @@
   same thing: it's unassessed.
 - **What of a gauge that dies partway through its record?** Its level stretch looks like a quiet
   bridge, so it's taken as one: the location is assessed, and those hours lower its damage per hour.
+  One that dies after an hour of 24 shows a 24th of its rate, with no warning. A dead gauge that
+  flickers by 0.001 MPa is ranked too, with no damage. The alternative is to leave a location
+  unassessed past some longest level stretch or below some smallest range, which the owner would
+  have to choose.
+- **Should the other locations be reported if the C module crashes, or memory runs out?** Taken as
+  no: the run ends with an error and no report. The alternative is to mark that one as unassessed.
+- **Is a file that's named twice one location?** Taken as two: it's listed twice, and each location
+  below it moves down a rank. The alternative is to refuse the command line.
 
 ## Rules that must always hold
 1. The old and new counters agree in every bin, in full cycles and in half cycles.
@@ -37,7 +45,6 @@
 - A damage value is nonsensical if it isn't a number from 0 to 1, or is less than a smaller range's
   in the same record. The C module gives -1 for a range past the end of its curve.
 - A total above 1 isn't nonsense: that location is ranked, so that it comes out near the top.
-- A location is also unassessed if its curve doesn't exist, or the old counter reports an error. If
-  the C module crashes, the run ends with no report.
+- A location is also unassessed if its curve doesn't exist, or the old counter reports an error.
 - A record lasts its number of samples divided by its sample rate.
 - Locations with exactly equal damage per hour share a rank, and stay in the order given.
