@@ -6,6 +6,7 @@ import ./histogram { Row }
 import ./legacy { Legacy, UnknownCurve }
 import ./rainflow { Cycles }
 import ./record { BadRecord, Record }
+import ./stillness
 import ./swings
 import ./units { BinWidth, Range }
 
@@ -100,7 +101,7 @@ pub fn examine(take name: Text, path: Path, width: BinWidth) -> Gauge {
   claim before record.load(from) { from == path }
   claim record.load failed or any record.load returned recorded {
     match result.verdict {
-      :assessed(_) => not rainflow.is_level(recorded.samples)
+      :assessed(_) => not rainflow.is_level(recorded.samples) and stillness.is_never_still(recorded)
       :unassessed(reason) => applies(reason, recorded, result.rows)
     }
   }
@@ -129,7 +130,7 @@ fn assess(take name: Text, recorded: Record, width: BinWidth) -> Gauge {
   }
 
   claim match result.verdict {
-    :assessed(_) => not rainflow.is_level(recorded.samples)
+    :assessed(_) => not rainflow.is_level(recorded.samples) and stillness.is_never_still(recorded)
     :unassessed(reason) => applies(reason, recorded, result.rows)
   }
 
@@ -161,7 +162,9 @@ fn judge(recorded: Record, cycles: Cycles, rows: [Row]) -> Verdict {
   proved require rows.any(row => row.differs())
     or rows.is_empty() == rainflow.is_level(recorded.samples)
   claim match result {
-    :assessed(_) => not rows.any(row => row.differs()) and not rainflow.is_level(recorded.samples)
+    :assessed(_) => not rows.any(row => row.differs())
+      and not rainflow.is_level(recorded.samples)
+      and stillness.is_never_still(recorded)
     :unassessed(reason) => applies(reason, recorded, rows)
   }
 

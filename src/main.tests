@@ -4,7 +4,7 @@ import system
 import server/scenarios { CommandResult, run_command, write_file }
 import ./histogram { Bin }
 import ./legacy { Legacy }
-import ./units { Range, Stress }
+import ./units { Range, Stress, Thousandths }
 
 fn record_of(samples: Str, curve: Str = "bolted", hertz: Str = "1") -> Text {
   lines = samples.replace(" ", "\n")
@@ -361,6 +361,58 @@ test "the first still stretch is named as far as it goes, even if the curve is u
         No location could be ranked.
 
         """,
+    }
+  })
+}
+
+// The steps add up to spreads on both sides of 50 kPa, and 30 minutes is from 2 to 11 samples.
+table Step   | kpa: Int {
+  stay       | 0
+  creep_up   | 1
+  creep_down | -1
+  rise       | 25
+  fall       | -25
+  leap       | 80_000
+}
+
+type Steps = List<Step> where 1 <= it.size <= 40
+type SlowMillihertz = Int where 1 <= it <= 6
+
+// Tries every stretch, the earliest and then the longest first. Samples are numbered from 1.
+fn model_dead_gauge(kpa: [Int], millihertz: Int) -> Text? {
+  if kpa.min() == kpa.max() { return "the stress never changes" }
+  for first in 1..=kpa.size {
+    for last in reverse first..kpa.size + 1 {
+      stretch = kpa[first - 1..last].sorted()
+      is_long = stretch.size * 1000 / millihertz >= 30 * 60 or stretch.size == kpa.size
+      if is_long and stretch[stretch.size - 1] - stretch[0] <= 50 {
+        return "samples {first} to {last} stay within 0.05 MPa"
+      }
+    }
+  }
+
+  none
+}
+
+test "a location is ranked just when no stretch of its record is still" (
+  steps: Steps,
+  millihertz: SlowMillihertz,
+) with scenarios {
+  // A leap goes there or back, so that the record stays on the curve.
+  var kpa: List<Int> = [0]
+  for at, step in steps {
+    kpa.push(kpa[at] + if step is :leap and kpa[at] > 40_000 { -step.kpa } else { step.kpa })
+  }
+
+  with_tool(() => {
+    samples = kpa.map(stress => Thousandths.units(stress).text()).join(" ")
+    write_file("pier", record_of(samples, hertz: Thousandths.units(millihertz).text()))
+    result = run_command("pier")
+    expected = model_dead_gauge(kpa, millihertz)
+    expect result.stdout.contains("   1  pier") == (expected is none)
+    expect result.exit_code == Int(expected is not none)
+    if expected is some(reason) {
+      expect result.stdout.contains("\n  pier: {reason}, so the gauge may be dead\n")
     }
   })
 }
