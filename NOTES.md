@@ -16,12 +16,6 @@
 - **Is a location ranked when the counters disagree about it?** Taken as no: it's unassessed.
 - **Is a record whose stress never changes healthy?** Taken as no, since a dead gauge writes the
   same thing: it's unassessed.
-- **What of a gauge that dies partway through its record?** Its level stretch looks like a quiet
-  bridge, so it's taken as one: the location is assessed, and those hours lower its damage per hour.
-  One that dies after an hour of 24 shows a 24th of its rate, with no warning. A dead gauge that
-  flickers by 0.001 MPa is ranked too, with no damage. The alternative is to leave a location
-  unassessed past some longest level stretch or below some smallest range, which the owner would
-  have to choose.
 - **Should the other locations be reported if the C module crashes, or memory runs out?** Taken as
   no: the run ends with an error and no report. The alternative is to mark that one as unassessed.
 - **Is a file that's named twice one location?** Taken as two: it's listed twice, and each location
@@ -35,6 +29,7 @@
 5. A location with an unreadable record or a nonsensical damage value is unassessed. It never
    passes for a healthy one.
 6. Every location that I name is in the report, and more damage per hour always ranks higher.
+7. A location whose record has a still stretch is never ranked, and no other is refused for one.
 
 ## Other rules
 - Stresses are rounded to the nearest 0.001 MPa before either counter sees them.
@@ -46,5 +41,8 @@
   in the same record. The C module gives -1 for a range past the end of its curve.
 - A total above 1 isn't nonsense: that location is ranked, so that it comes out near the top.
 - A location is also unassessed if its curve doesn't exist, or the old counter reports an error.
+- If several reasons apply, the first of these is given: the record is unreadable, the old counter
+  fails, the counters disagree, the stress never changes, a stretch is still, the curve doesn't
+  exist, the damage is nonsense.
 - A record lasts its number of samples divided by its sample rate.
 - Locations with exactly equal damage per hour share a rank, and stay in the order given.

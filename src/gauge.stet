@@ -6,7 +6,7 @@ import ./histogram { Row }
 import ./legacy { Legacy, UnknownCurve }
 import ./rainflow { Cycles }
 import ./record { BadRecord, Record }
-import ./stillness
+import ./stillness { Stretch }
 import ./swings
 import ./units { BinWidth, Range }
 
@@ -16,6 +16,7 @@ pub type Reason =
   | old_counter_failed(message: Text)
   | counters_disagree
   | never_changes
+  | still(Stretch)
   | unknown_curve(name: Text)
   | nonsense(Nonsense)
 
@@ -74,6 +75,7 @@ spec fn applies(reason: Reason, recorded: Record, rows: [Row]) -> Bool {
     :old_counter_failed(_) => Legacy.rainflow failed
     :counters_disagree => any row in rows { row.old_bin != row.new_bin }
     :never_changes => rainflow.is_level(recorded.samples)
+    :still(stretch) => stillness.is_first_still(recorded, stretch)
     :unknown_curve(name) => name == recorded.curve and Legacy.damage_per_cycle failed
     :nonsense(_) => any Legacy.damage_per_cycle returned values { not damage.makes_sense(values) }
   }
@@ -172,6 +174,7 @@ fn judge(recorded: Record, cycles: Cycles, rows: [Row]) -> Verdict {
 
   if rows.any(row => row.differs()) { return :unassessed(:counters_disagree) }
   if rows.is_empty() { return :unassessed(:never_changes) }
+  if stillness.first_still(recorded) is some(stretch) { return :unassessed(:still(stretch)) }
 
   closed = cycles.repeating()
   total = damage.total(recorded.curve, closed) catch e {

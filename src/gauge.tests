@@ -34,8 +34,8 @@ test "the same traffic has exactly the same damage per hour, however long or fas
   mpa: List<OnCurve>,
   times: Times,
 ) {
-  // The last two keep it from being flat.
-  samples = mpa.map(value => Stress(value * 1000)) + [1, 2]
+  // The last two keep it from being still.
+  samples = mpa.map(value => Stress(value * 1000)) + [53, 2]
   once = damage_per_hour(samples)
   expect damage_per_hour(repeated(samples, times)) == once
   expect damage_per_hour(samples.flat_map(sample => List.filled(times, sample)), hertz: times)
@@ -54,25 +54,32 @@ test "stopping partway through a repeat adds no more than one repeat's damage" (
   times: Times,
   stop: u8,
 ) {
-  samples = mpa.map(value => Stress(value * 1000)) + [1, 2]
+  samples = mpa.map(value => Stress(value * 1000)) + [53, 2]
   once = damage_in(samples)
   partway = damage_in(repeated(samples, times - 1) + samples[..Int(stop) % samples.size])
   expect once * (times - 1) <= partway <= once * times
 }
 
 expect verdict_on([5, 5, 5]) is :unassessed(:never_changes)
-expect verdict_on([0, 1], curve: "riveted") == :unassessed(:unknown_curve("riveted"))
+expect verdict_on([0, 50]) == :unassessed(:still(Stretch { start: 0, end: 2 }))
+expect verdict_on([0, 51], curve: "riveted") == :unassessed(:unknown_curve("riveted"))
 expect verdict_on([0, 9_999_000, 0]) is :unassessed(:nonsense(_))
-expect damage_per_hour([0, 1]) == 0
+expect damage_per_hour([0, 51]) == 0
+
+test "a still stretch is given as the reason before an unknown curve or nonsense" {
+  samples = [Stress(9_999_000)] + List.filled(1800, Stress(0))
+  expect verdict_on(samples, curve: each("bolted", "riveted"))
+    == :unassessed(:still(Stretch { start: 1, end: 1801 }))
+}
 
 test "a location is unassessed if the old counter differs in any way" {
   Legacy.rainflow.answer_next(
     each([], [Bin { half: 1 }], [Bin { full: 1 }], [Bin { half: 2 }, Bin { half: 1 }])
   )
-  expect verdict_on([0, 1, 0]) is :unassessed(:counters_disagree)
+  expect verdict_on([0, each(1, 51), 0]) is :unassessed(:counters_disagree)
 }
 
 test "a location is unassessed if the old counter fails" {
   Legacy.rainflow.answer_next(glue.LibraryError { message: "no memory" })
-  expect verdict_on([0, 1, 0]) == :unassessed(:old_counter_failed("no memory"))
+  expect verdict_on([0, each(1, 51), 0]) == :unassessed(:old_counter_failed("no memory"))
 }

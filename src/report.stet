@@ -6,6 +6,7 @@ import ./damage { Damage }
 import ./gauge { Estimate, Gauge, Reason }
 import ./histogram { Row }
 import ./ranking { Place }
+import ./stillness { max_spread_kpa }
 import ./units { BinWidth, Thousandths }
 
 fn mpa(kpa: Int) -> Text { Thousandths.units(kpa).text().without_trailing_zeros() }
@@ -36,6 +37,9 @@ fn explain(reason: Reason) -> Text {
     :old_counter_failed(message) => "the old counter failed: {message}"
     :counters_disagree => "the old and new counters disagree"
     :never_changes => "the stress never changes, so the gauge may be dead"
+    :still(stretch) =>
+      "samples {stretch.start + 1} to {stretch.end} stay within {mpa(max_spread_kpa)} MPa, "
+        + "so the gauge may be dead"
     :unknown_curve(name) => "there's no curve named \"{name}\""
     :nonsense(:impossible(range, value)) =>
       "the curve gives an impossible damage, {value}, for a range of {mpa(range)} MPa"

@@ -17,3 +17,16 @@ test "$(grep -c 'The counters agree in every bin' out)" = 3
 
 # The day and the hour share a rank.
 test "$(tail -n 3 out | awk '{ printf "%s %s %s, ", $1, $2, $4 }')" = '1 dying 1.111, 2 day 24, 2 hour 1, '
+
+# This gauge dies after an hour of eight.
+{ cat noise; yes 200 | head -n 2520000; } | record 2880000 > frozen
+
+# This one drifts just too fast to be still, so that a search that went back over each 30 minutes
+# would take many minutes.
+awk 'BEGIN { for (i = 0; i < 8640000; i++) printf "%.3f\n", int(i / 3500) / 1000 }' | record 8640000 > drift
+
+code=0
+timeout 60 "$PROGRAM" frozen drift > out || code=$?
+test "$code" = 1
+grep -qx '  frozen: samples 360001 to 2880000 stay within 0.05 MPa, so the gauge may be dead' out
+test "$(tail -n 1 out | awk '{ print $1, $2, $4 }')" = '1 drift 24'
