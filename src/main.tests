@@ -1,10 +1,11 @@
 // These tests run the real main, with the real C module, on a simulated machine.
 import glue
+import sim
 import system
 import server/scenarios { CommandResult, run_command, write_file }
 import ./histogram { Bin }
 import ./legacy { Legacy }
-import ./units { Range, Stress, Thousandths }
+import ./units { BinWidth, Range, Stress, Thousandths }
 
 fn record_of(samples: Str, curve: Str = "bolted", hertz: Str = "1") -> Text {
   lines = samples.replace(" ", "\n")
@@ -95,6 +96,53 @@ test "a fault in the C module leaves that location unassessed, and the others go
          1  swing     bolted  0.0005556  5.000e-07  9.000e-04
 
       """
+  })
+}
+
+// A crash reaches Stet as a panic in the call. test/crash.sh has real ones.
+type FragileModule {}
+
+FragileModule is Legacy {
+  fn rainflow(self, samples: [Stress], width: BinWidth) -> List<Bin> {
+    if samples.size == 3 { panic("it crashed while counting") }
+    Legacy.rainflow(samples, width)
+  }
+
+  fn damage_per_cycle(self, curve: Str, ranges: [Range]) -> List<F64> {
+    if curve == "plate" { panic("it crashed in a curve") }
+    Legacy.damage_per_cycle(curve, ranges)
+  }
+}
+
+type Fate = sound | crashes_counting | crashes_in_curve
+type Fates = List<Fate> where it.size <= 6
+
+test "a crash in the C module costs only the location that it happened on" (fates: Fates)
+    with scenarios, Legacy = FragileModule {} {
+  crashes = fates.count(fate => fate is not :sound)
+  sim.allow_panics(crashes)
+  with_tool(() => {
+    var names: List<Text> = [], sound_names: List<Text> = []
+    for at, fate in fates {
+      name = "at{at}"
+      names.push(name)
+      if fate is :sound { sound_names.push(name) }
+      write_file(name, match fate {
+        :sound => record_of("0 {100 + at}")
+        :crashes_counting => record_of("0 100 0")
+        :crashes_in_curve => record_of("0 100", curve: "plate")
+      })
+    }
+
+    result = run_command("{names.join(" ")} swing")
+    expect result.exit_code == Int(crashes > 0)
+    for at, fate in fates {
+      expect result.stdout.contains("\n  at{at}: the old module crashed\n") == (fate is not :sound)
+    }
+
+    for part in run_command("{sound_names.join(" ")} swing").stdout.split_text("\n\n") {
+      expect result.stdout.contains(part)
+    }
   })
 }
 
