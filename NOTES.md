@@ -16,8 +16,6 @@
 - **Is a location ranked when the counters disagree about it?** Taken as no: it's unassessed.
 - **Is a record whose stress never changes healthy?** Taken as no, since a dead gauge writes the
   same thing: it's unassessed.
-- **Should the other locations be reported if the C module crashes, or memory runs out?** Taken as
-  no: the run ends with an error and no report. The alternative is to mark that one as unassessed.
 - **Is a file that's named twice one location?** Taken as two: it's listed twice, and each location
   below it moves down a rank. The alternative is to refuse the command line.
 
@@ -30,6 +28,7 @@
    passes for a healthy one.
 6. Every location that I name is in the report, and more damage per hour always ranks higher.
 7. A location whose record has a still stretch is never ranked, and no other is refused for one.
+8. A crash in the old module costs only the location that it happened on.
 
 ## Other rules
 - Stresses are rounded to the nearest 0.001 MPa before either counter sees them.
@@ -42,7 +41,9 @@
 - A total above 1 isn't nonsense: that location is ranked, so that it comes out near the top.
 - A location is also unassessed if its curve doesn't exist, or the old counter reports an error.
 - If several reasons apply, the first of these is given: the record is unreadable, the old counter
-  fails, the counters disagree, the stress never changes, a stretch is still, the curve doesn't
-  exist, the damage is nonsense.
+  fails or crashes, the counters disagree, the stress never changes, a stretch is still, the curve
+  doesn't exist or crashes, the damage is nonsense.
+- A location keeps its histograms after a crash in its curve, and has none after one in counting.
+- If the old module's process ends during a call, for any cause, that's a crash. It isn't retried.
 - A record lasts its number of samples divided by its sample rate.
 - Locations with exactly equal damage per hour share a rank, and stay in the order given.

@@ -2,7 +2,7 @@
 part proofs/damage
 
 import ./astm
-import ./legacy { Legacy, UnknownCurve }
+import ./legacy { Crashed, Legacy, UnknownCurve }
 import ./rainflow { Cycles }
 import ./swings
 import ./units { Millihertz, Range, Stress }
@@ -111,12 +111,17 @@ pub fn total(curve: Str, cycles: Cycles) -> Damage {
   claim if succeeds { find_nonsense returned none }
 
   // It asks this curve once, about the cycles' ranges, and only fails if it gets no good answer.
-  claim Legacy.damage_per_cycle.calls.size == 1
+  // A call that's taken for a crash may have been stopped at any point.
+  claim Legacy.damage_per_cycle.calls.size <= 1
+  claim legacy.has_crashed() or Legacy.damage_per_cycle called
   claim before Legacy.damage_per_cycle(name, ranges) {
     name == curve and lists_ranges(ranges, cycles)
   }
 
-  claim succeeds == any Legacy.damage_per_cycle returned values { makes_sense(values) }
+  claim legacy.has_crashed()
+    or succeeds == any Legacy.damage_per_cycle returned values { makes_sense(values) }
+  claim if fails Crashed(_) { legacy.has_crashed() }
+  claim if legacy.has_crashed() { fails Crashed(_) }
   claim if fails UnknownCurve(_) { Legacy.damage_per_cycle failed }
   claim if fails Nonsense(_) {
     any Legacy.damage_per_cycle returned values { not makes_sense(values) }
@@ -135,7 +140,7 @@ pub fn total(curve: Str, cycles: Cycles) -> Damage {
 
   halves = halves_by_range(cycles)
   ranges = halves.keys().sorted()
-  values = Legacy.damage_per_cycle(curve, ranges)
+  values = legacy.damage_per_cycle(curve, ranges)
   if find_nonsense(ranges, values) is some(nonsense) { fail nonsense }
 
   var sum: Damage = 0

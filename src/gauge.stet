@@ -3,7 +3,7 @@ import glue
 import io
 import ./damage { Damage, Nonsense }
 import ./histogram { Row }
-import ./legacy { Legacy, UnknownCurve }
+import ./legacy { Crashed, Legacy, UnknownCurve }
 import ./rainflow { Cycles }
 import ./record { BadRecord, Record }
 import ./stillness { Stretch }
@@ -14,6 +14,7 @@ pub type Reason =
   | unreadable(io.Error)
   | bad_record(BadRecord)
   | old_counter_failed(message: Text)
+  | old_module_crashed
   | counters_disagree
   | never_changes
   | still(Stretch)
@@ -73,6 +74,8 @@ spec fn applies(reason: Reason, recorded: Record, rows: [Row]) -> Bool {
   match reason {
     :unreadable(_) | :bad_record(_) => false
     :old_counter_failed(_) => Legacy.rainflow failed
+    :old_module_crashed =>
+      legacy.rainflow failed Crashed(_) or legacy.damage_per_cycle failed Crashed(_)
     :counters_disagree => any row in rows { row.old_bin != row.new_bin }
     :never_changes => rainflow.is_level(recorded.samples)
     :still(stretch) => stillness.is_first_still(recorded, stretch)
@@ -88,7 +91,7 @@ pub fn examine(take name: Text, path: Path, width: BinWidth) -> Gauge {
   claim if result.verdict is :assessed(_) { record.load returned _ }
 
   // **The rows and the figures are those of the record in this file.**
-  claim record.load failed or Legacy.rainflow failed or any record.load(from) returned recorded {
+  claim record.load failed or legacy.rainflow failed or any record.load(from) returned recorded {
     from == path and come_from_counters(result.rows, recorded, width)
   }
 
@@ -97,6 +100,9 @@ pub fn examine(take name: Text, path: Path, width: BinWidth) -> Gauge {
       from == path and counters_agree(recorded, width) and comes_from_curve(estimate, recorded)
     }
   }
+
+  // **A location that the old module crashed on says so.**
+  claim if legacy.has_crashed() { result.verdict is :unassessed(:old_module_crashed) }
 
   // **A dead gauge isn't assessed,** and a record that was read is only refused for a true reason.
   claim record.load.calls.size == 1
@@ -126,7 +132,7 @@ fn assess(take name: Text, recorded: Record, width: BinWidth) -> Gauge {
   // **Nor does one that the counters disagree on, or whose damage is nonsense.**
   claim if result.verdict is :assessed(_) { not result.rows.any(row => row.differs()) }
   claim if result.verdict is :assessed(_) { Legacy.rainflow returned _ and damage.total returned _ }
-  claim Legacy.rainflow failed or come_from_counters(result.rows, recorded, width)
+  claim legacy.rainflow failed or come_from_counters(result.rows, recorded, width)
   claim if result.verdict is :assessed(estimate) {
     counters_agree(recorded, width) and comes_from_curve(estimate, recorded)
   }
@@ -136,13 +142,20 @@ fn assess(take name: Text, recorded: Record, width: BinWidth) -> Gauge {
     :unassessed(reason) => applies(reason, recorded, result.rows)
   }
 
+  claim if legacy.has_crashed() { result.verdict is :unassessed(:old_module_crashed) }
+
   // The old counter can only fail over this record.
   claim before Legacy.rainflow(samples, asked_width) {
     samples == recorded.samples and asked_width == width
   }
 
-  old_bins = Legacy.rainflow(recorded.samples, width) catch glue.LibraryError(e) {
-    return Gauge { name, rows: [], verdict: :unassessed(:old_counter_failed(e.message)) }
+  old_bins = legacy.rainflow(recorded.samples, width) catch e {
+    reason: Reason = match e {
+      glue.LibraryError(error) => :old_counter_failed(error.message)
+      Crashed(_) => :old_module_crashed
+    }
+
+    return Gauge { name, rows: [], verdict: :unassessed(reason) }
   }
 
   cycles = rainflow.count(recorded.samples)
@@ -171,6 +184,7 @@ fn judge(recorded: Record, cycles: Cycles, rows: [Row]) -> Verdict {
   }
 
   claim if result is :assessed(estimate) { comes_from_curve(estimate, recorded) }
+  claim if legacy.has_crashed() { result is :unassessed(:old_module_crashed) }
 
   if rows.any(row => row.differs()) { return :unassessed(:counters_disagree) }
   if rows.is_empty() { return :unassessed(:never_changes) }
@@ -179,6 +193,7 @@ fn judge(recorded: Record, cycles: Cycles, rows: [Row]) -> Verdict {
   closed = cycles.repeating()
   total = damage.total(recorded.curve, closed) catch e {
     return match e {
+      Crashed(_) => :unassessed(:old_module_crashed)
       UnknownCurve(_) => :unassessed(:unknown_curve(recorded.curve))
       Nonsense(nonsense) => :unassessed(:nonsense(nonsense))
     }

@@ -2,6 +2,7 @@
 import cli
 import io
 import ./gauge { Gauge }
+import ./legacy { Legacy }
 import ./report
 import ./units { BinWidth, kpa_per_mpa }
 
@@ -35,6 +36,9 @@ fn examine_all(files: [cli.File], width: BinWidth) -> List<Gauge> {
 
   gauges
 }
+
+// **The old module is only called where its crash is caught.**
+claim never uses Legacy except [legacy.rainflow, legacy.damage_per_cycle]
 
 fn main() -> u8 {
   // **Every location that's named reaches the report,** which is all that's printed. **The exit

@@ -35,6 +35,7 @@ fn explain(reason: Reason) -> Text {
     :unreadable(error) => "can't read {error}"
     :bad_record(bad) => "line {bad.line_number}: {bad.problem.message}"
     :old_counter_failed(message) => "the old counter failed: {message}"
+    :old_module_crashed => "the old module crashed"
     :counters_disagree => "the old and new counters disagree"
     :never_changes => "the stress never changes, so the gauge may be dead"
     :still(stretch) =>
