@@ -465,6 +465,42 @@ test "a location is ranked just when no stretch of its record is still" (
   })
 }
 
+test "a file that's named again is ranked once" with scenarios {
+  with_tool(() => {
+    write_file("a.txt", record_of("0 100"))
+    write_file("b.txt", record_of("100 0"))
+    write_file("c.txt", record_of("0 80"))
+    expect run_command("b.txt a.txt b.txt c.txt a.txt") == CommandResult {
+      stdout: """
+        Gauge b.txt
+        From MPa  Below  Old full  New full  Old half  New half
+             100    105         0         0         1         1
+        The counters agree in every bin.
+        Damage: 5.000e-07 in 0.0005556 h
+
+        Gauge a.txt
+        From MPa  Below  Old full  New full  Old half  New half
+             100    105         0         0         1         1
+        The counters agree in every bin.
+        Damage: 5.000e-07 in 0.0005556 h
+
+        Gauge c.txt
+        From MPa  Below  Old full  New full  Old half  New half
+              80     85         0         0         1         1
+        The counters agree in every bin.
+        Damage: 2.560e-07 in 0.0005556 h
+
+        Locations by damage per hour, worst first
+        Rank  Location  Curve       Hours     Damage   Per hour
+           1  b.txt     bolted  0.0005556  5.000e-07  9.000e-04
+           1  a.txt     bolted  0.0005556  5.000e-07  9.000e-04
+           3  c.txt     bolted  0.0005556  2.560e-07  4.608e-04
+
+        """,
+    }
+  })
+}
+
 test "a wrong command line exits with 2" with scenarios {
   arguments = each("", "swing --bin-width 0", "swing --bin-width 0.25", "swing --bin-width 1001")
   with_tool(() => {
