@@ -19,11 +19,25 @@ data Options {
 
 Options is cli.Cli { records as "RECORD", bin_width as "--bin-width MPA" }
 
-// Whether the gauges are what was found in the files, one for each and in the same order.
+spec fn first_mention(files: [cli.File], name: Str) -> Int {
+  files.find_where(file => file.text() == name) else files.size
+}
+
+// Whether there's exactly one gauge for each name, in the order that they're first given.
+spec fn is_one_per_name(gauges: [Gauge], files: [cli.File]) -> Bool {
+  (every file in files { gauges.count(examined => examined.name == file.text()) == 1 })
+    and every i in 1..gauges.size {
+      first_mention(files, gauges[i - 1].name) < first_mention(files, gauges[i].name)
+    }
+}
+
+// Whether each of them is also what was found in a file of that name.
 spec fn were_examined(gauges: [Gauge], files: [cli.File], width: BinWidth) -> Bool {
-  gauges.size == files.size and every i, file in files {
-    gauges[i].name == file.text() and any gauge.examine(_, path, used_width) returned examined {
-      path == file.path() and used_width == width and identical(examined, gauges[i])
+  is_one_per_name(gauges, files) and every found in gauges {
+    any file in files {
+      found.name == file.text() and any gauge.examine(_, path, used_width) returned examined {
+        path == file.path() and used_width == width and identical(examined, found)
+      }
     }
   }
 }
@@ -41,7 +55,7 @@ fn examine_all(files: [cli.File], width: BinWidth) -> List<Gauge> {
 claim never uses Legacy except [legacy.rainflow, legacy.damage_per_cycle]
 
 fn main() -> u8 {
-  // **Every location that's named reaches the report,** which is all that's printed. **The exit
+  // **Every name reaches the report as one location,** and that's all that's printed. **The exit
   // code is 0 just when all were assessed.**
   claim cli.read<Options> failed
     or (io.write_stdout failed and result == 3)

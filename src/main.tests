@@ -501,6 +501,37 @@ test "a file that's named again is ranked once" with scenarios {
   })
 }
 
+// Some of these are spellings of one file, some only differ in a byte that isn't UTF-8 or in how an
+// accent is written, and two are missing.
+const spellings: List<List<u8>> = [
+  concat(["swing"]),
+  concat(["./swing"]),
+  concat(["Swing"]),
+  concat(["astm"]),
+  concat(["missing"]),
+  concat(["pier-", [u8(0xd6)]]),
+  concat(["pier-", [u8(0xdc)]]),
+  concat(["\u{e9}"]),
+  concat(["e\u{301}"]),
+]
+
+type Spelling = Int where 0 <= it < spellings.size
+type Mentions = List<Spelling> where 1 <= it.size <= 12
+
+test "every name is one location, however often and wherever it's given" (mentions: Mentions)
+    with scenarios {
+  names = spellings.map(bytes => system.decode_file_name(bytes))
+  var firsts = List<Spelling>()
+  for mention in mentions { firsts.push_unique(mention) }
+
+  with_tool(() => {
+    for name in names[5..] { write_file(name, record_of("0 100")) }
+    result = run_command(mentions.map(at => copy names[at]).join(" "))
+    expect result.stdout.lines().count(line => line.starts_with("Gauge ")) == firsts.size
+    expect result == run_command(firsts.map(at => copy names[at]).join(" "))
+  })
+}
+
 test "a wrong command line exits with 2" with scenarios {
   arguments = each("", "swing --bin-width 0", "swing --bin-width 0.25", "swing --bin-width 1001")
   with_tool(() => {
