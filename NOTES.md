@@ -16,8 +16,6 @@
 - **Is a location ranked when the counters disagree about it?** Taken as no: it's unassessed.
 - **Is a record whose stress never changes healthy?** Taken as no, since a dead gauge writes the
   same thing: it's unassessed.
-- **Is a file that's named twice one location?** Taken as two: it's listed twice, and each location
-  below it moves down a rank. The alternative is to refuse the command line.
 
 ## Rules that must always hold
 1. The old and new counters agree in every bin, in full cycles and in half cycles.
@@ -26,7 +24,8 @@
 4. A location never ranks higher just because its gauge ran longer.
 5. A location with an unreadable record or a nonsensical damage value is unassessed. It never
    passes for a healthy one.
-6. Every location that I name is in the report, and more damage per hour always ranks higher.
+6. Every name that I give is in the report as exactly one location, and more damage per hour always
+   ranks higher.
 7. A location whose record has a still stretch is never ranked, and no other is refused for one.
 8. A crash in the old module costs only the location that it happened on.
 
@@ -46,4 +45,4 @@
 - A location keeps its histograms after a crash in its curve, and has none after one in counting.
 - If the old module's process ends during a call, for any cause, that's a crash. It isn't retried.
 - A record lasts its number of samples divided by its sample rate.
-- Locations with exactly equal damage per hour share a rank, and stay in the order given.
+- Locations with exactly equal damage per hour share a rank, and stay in the order first given.

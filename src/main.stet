@@ -45,8 +45,20 @@ spec fn were_examined(gauges: [Gauge], files: [cli.File], width: BinWidth) -> Bo
 fn examine_all(files: [cli.File], width: BinWidth) -> List<Gauge> {
   claim were_examined(result, files, width)
 
-  var gauges = List<Gauge>()
-  for file in files { gauges.push(gauge.examine(file.text(), file.path(), width)) }
+  var gauges = List<Gauge>(), seen = Set<Text>()
+  for at, file in files {
+    invariant every name: Text { seen.has(name) == (first_mention(files, name) < at) }
+    invariant every name: Text {
+      gauges.count(examined => examined.name == name) == Int(seen.has(name))
+    }
+
+    invariant every found in gauges { first_mention(files, found.name) < at }
+    invariant every i in 1..gauges.size {
+      first_mention(files, gauges[i - 1].name) < first_mention(files, gauges[i].name)
+    }
+
+    if seen.add(file.text()) { gauges.push(gauge.examine(file.text(), file.path(), width)) }
+  }
 
   gauges
 }

@@ -86,9 +86,10 @@ test "a fault in the C module leaves that location unassessed, and the others go
   with_tool(() => {
     Legacy.rainflow.answer_next(glue.LibraryError { message: "no memory" })
     Legacy.damage_per_cycle.answer_next([1e-7, 0.0, 1e-7, 1e-7])
-    expect summary("swing astm swing") == """
+    write_file("other", record_of("0 100"))
+    expect summary("other astm swing") == """
       UNASSESSED, and not known to be healthy
-        swing: the old counter failed: no memory
+        other: the old counter failed: no memory
         astm: the curve gives less damage, 0, for 80 MPa than for a smaller range
 
       Locations by damage per hour, worst first

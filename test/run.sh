@@ -36,3 +36,12 @@ expect_text err 'the report is incomplete'
 
 expect_exit 0 "$PROGRAM" --help
 expect_text out usage
+
+# Names are compared byte for byte. The last is the character that stands in for an invalid byte.
+set -- swing ./swing "$(printf 'pier-\326')" "$(printf 'pier-\334')" "$(printf 'pier-\357\277\275')"
+for name in "$3" "$4" "$5"; do cp swing "$name"; done
+expect_exit 0 "$PROGRAM" "$@"
+test "$(grep -c '^   1  ' out)" = 5
+mv out once
+expect_exit 0 "$PROGRAM" "$@" "$@"
+diff once out
