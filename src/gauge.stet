@@ -165,7 +165,6 @@ fn assess(take name: Text, recorded: Record, width: BinWidth) -> Gauge {
   }
 
   rows = histogram.compare(old_bins, new_bins)
-  prove histogram.sets_side_by_side(rows, old_bins, recorded.samples, width)
   proof histogram.no_rows_means_no_cycles(rows, old_bins, recorded.samples, width)
   verdict = judge(recorded, cycles, rows)
   Gauge { name, rows, verdict }

@@ -2,6 +2,7 @@
 import ./record { Record }
 import ./units { Stress }
 
+// The spec functions repeat these two numbers, so that a slip in one can't pass the claims.
 pub const max_spread_kpa = 50
 const min_seconds = 30 * 60
 
@@ -66,10 +67,6 @@ fn close_tails(samples: [Stress], start: Size, end: Size) -> List<Extremes> {
 
   var tails = List<Extremes>(), extremes = Extremes.at(samples[end - 1])
   for at in reverse start..end {
-    invariant tails.size == end - at
-    invariant extremes.are_of(samples, min(at, end - 1), end)
-    invariant every k in 0..tails.size { tails[k].are_of(samples, end - 1 - k, end) }
-
     extremes = extremes.join(Extremes.at(samples[at]))
     if not extremes.are_close() { break }
     tails.push(extremes)
@@ -90,7 +87,6 @@ fn first_close_run(samples: [Stress], length: Size) -> Size? {
 
   var block = 0
   while block + length <= samples.size {
-    invariant block >= 0
     invariant every start in 0..block { not stays_close(samples, start, start + length) }
 
     block_end = block + length

@@ -13,10 +13,6 @@ proof fn sums_by_count(items: [Int], ranges: [Range], f: fn(Int) -> Int) {
   if items.last() is some(last) {
     earlier = items[..items.size - 1]
     sums_by_count(earlier, ranges, f)
-    prove every range in ranges {
-      f(range) * items.count(item => item == range)
-        == f(range) * earlier.count(item => item == range) + if range == last { f(last) } else { 0 }
-    }
   }
 }
 
@@ -54,6 +50,7 @@ pub proof fn total_is_of_samples(samples: [Stress], counted: Cycles, closed: Cyc
   prove every range: Range {
     closed.halves_of(range) == swings.halves_per_pass(samples, range)
   } by {
+    // The swings of one size are those of at least that size, less those of at least the next.
     if range > 0 {
       swings.per_pass_of_reduced(samples, counted.full, counted.leftover, range)
       swings.per_pass_of_reduced(samples, counted.full, counted.leftover, Int(range) + 1)

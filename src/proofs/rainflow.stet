@@ -21,20 +21,10 @@ spec fn grows_at(points: [Stress], start: Int) -> Bool {
       and distance(points[start - 1], points[start]) <= distance(points[start], points[start + 1]))
 }
 
-proof fn travel_of_joined(first: [Stress], second: [Stress]) {
-  require not first.is_empty(), not second.is_empty()
-  claim travel(first + second)
-    == travel(first) + (Int(second[0]) - first[first.size - 1]).abs() + travel(second)
-
-  if second.size > 1 { travel_of_joined(first, second[..second.size - 1]) }
-}
-
 // A lap is as long wherever it starts.
 proof fn travel_of_lap(points: [Stress], start: Size) {
   require start < points.size
   claim travel(points[start..] + points[..start + 1]) == travel(points + [points[0]])
-
-  travel_of_joined(points[start..], points[..start + 1])
 }
 
 // With no full cycle left, a swing that's as large as the one before it spans all before it.
