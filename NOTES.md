@@ -5,20 +5,24 @@ None.
 
 ## Rules that must always hold
 1. The old and new counters agree in every bin, in full cycles and in half cycles.
-2. If they ever differ, I'm shown every bin that differs, and the gauge that it came from.
-3. No swing in the stress is lost or counted twice.
+2. If they ever differ, I'm shown every bin that differs, and the gauge or records that it came from.
+3. No swing within a piece is lost or counted twice, and no cycle joins two pieces. A record without
+   skips is one piece.
 4. A location never ranks higher just because its gauge ran longer, which means the same traffic
    several times over. A longer record that caught something more, even a drift or part of a repeat,
    may rank higher.
 5. A location with an unreadable record or a nonsensical damage value is unassessed. It never
    passes for a healthy one.
-6. Every name that I give is in the report as exactly one location, and more damage per hour always
-   ranks higher.
-7. A location whose record has a still stretch is never ranked, and no other is refused for one.
+6. Every location that I name, on the command line or in a survey, is in the report exactly once,
+   and more damage per hour always ranks higher.
+7. A location with a still stretch in any piece is never ranked, and no other is refused for one.
 8. A crash in the old module costs only the location that it happened on.
+9. What a skipped sample holds never changes the report.
+10. A location with a failing record is never ranked.
+11. The same traffic scores exactly the same in one record as repeated in several.
 
 ## Other rules
-- One file is one gauge at one location, so even a file that can't be opened has a location.
+- On the command line, each file is one location, even a file that can't be opened.
 - Stresses are rounded to the nearest 0.001 MPa before either counter sees them.
 - Cycles are counted as in ASTM E1049. The first and last samples count as peaks or valleys, and
   equal swings at the start of a record are half cycles.
@@ -28,7 +32,7 @@ None.
   record that only drifts is then charged for the way back too.
 - Damage is looked up for each cycle's own range, so the width of the bins never changes it.
 - A damage value is nonsensical if it isn't a number from 0 to 1, or is less than a smaller range's
-  in the same record. The C module gives -1 for a range past the end of its curve.
+  in the same piece. The C module gives -1 for a range past the end of its curve.
 - A total above 1 isn't nonsense: that location is ranked, so that it comes out near the top.
 - A location is also unassessed if the counters disagree about it, its stress never changes, its
   curve doesn't exist, or the old counter reports an error.
@@ -37,5 +41,14 @@ None.
   doesn't exist or crashes, the damage is nonsense.
 - A location keeps its histograms after a crash in its curve, and has none after one in counting.
 - If the old module's process ends during a call, for any cause, that's a crash. It isn't retried.
-- A record lasts its number of samples divided by its sample rate.
+- A piece lasts its number of samples divided by its sample rate.
 - Locations with exactly equal damage per hour share a rank, and stay in the order first given.
+- A second `--survey` is a wrong command line, since ignoring one would break rule 6.
+- A survey's `#` only begins a comment at the start of a line, so a name may have one.
+- A record's path may lead anywhere, by `..` or a link. If it can't be read, the reason gives the
+  path that was tried, with the survey's folder in front.
+- A skip's numbers are plain digits, of any size. They're printed without leading zeros.
+- A skipped sample's line may be over a million bytes, for rule 9. Its first million have to show
+  that it's a sample, so they can't all be spaces.
+- Skipped samples count toward the two that a record needs.
+- A location's curve is that of its first record that doesn't fail.
