@@ -1,12 +1,16 @@
 // Reads a gauge's record, a line at a time. README.md gives the layout.
 import io
+import ./skips { Skips }
 import ./units { Millihertz, Stress, Thousandths, kpa_per_mpa, max_stress }
 
 // A damaged file may have no line break for gigabytes, and a line is held in memory until it ends.
 const max_line_bytes = 1_000_000
 
 pub data Record { curve: Text, sample_rate: Millihertz, samples: List<Stress> }
-  where samples.size >= 2
+  where samples.size >= 1
+
+// A run of samples between skips, as a record of its own. `offset` samples come before it.
+pub data Piece { offset: Size, recorded: Record }
 
 pub table Problem | message: Str {
   no_curve        | "expected `curve: NAME`"
@@ -18,16 +22,22 @@ pub table Problem | message: Str {
   no_end          | "the record stops here with no `end:` line, so it may have been cut short"
 }
 
-pub data BadRecord { line_number: Int, problem: Problem }
+// It has a sample's number if that line is a sample.
+pub data BadRecord { line_number: Int, problem: Problem, sample_number: Size? = none }
+
+pub type BadSkips = go_past(last_sample: Size) | leave_nothing
 
 type Expected = curve | sample_rate | sample_or_end | nothing
 
 type Parser {
+  skips: Skips = Skips([]),
   expected: Expected = :curve,
   line_number: Int = 0,
   curve: Text = "",
   sample_rate: Millihertz? = none,
-  samples: List<Stress> = [],
+  sample_count: Size = 0,  // This counts the skipped ones too.
+  pieces: List<Piece> = [],
+  samples: List<Stress> = [],  // These belong to the piece that hasn't ended yet.
 }
 
 // Returns the value in a line such as `curve: plate`.
@@ -47,6 +57,28 @@ fn Parser.refusal(self, problem: Problem) -> BadRecord {
   BadRecord { line_number: @line_number, problem }
 }
 
+fn Parser.end_piece(edit self) {
+  if @samples.is_empty() { return }
+  sample_rate = @sample_rate else panic("the sample rate comes before the samples")
+  samples = replace(edit @samples, [])
+  @pieces.push(Piece {
+    offset: @sample_count - samples.size,
+    recorded: Record { curve: @curve, sample_rate, samples },
+  })
+}
+
+fn Parser.add_sample(edit self, line: [u8]) {
+  sample_number = @sample_count + 1
+  if @skips.has(sample_number) {
+    @end_piece()
+  } else {
+    @samples.push(parse_stress(line)
+      else fail BadRecord { ..@refusal(:not_a_stress), sample_number })
+  }
+
+  @sample_count = sample_number
+}
+
 fn Parser.add_line(edit self, raw_line: [u8]) {
   @line_number += 1
   line = raw_line.trim()
@@ -62,24 +94,33 @@ fn Parser.add_line(edit self, raw_line: [u8]) {
       @expected = :sample_or_end
     }
     :sample_or_end => if value_of(line, "end:") is some(count) {
-      if count.to_int() != @samples.size { fail @refusal(:wrong_count) }
-      if @samples.size < 2 { fail @refusal(:too_few_samples) }
+      if count.to_int() != @sample_count { fail @refusal(:wrong_count) }
+      if @sample_count < 2 { fail @refusal(:too_few_samples) }
+      @end_piece()
       @expected = :nothing
     } else {
-      @samples.push(parse_stress(line) else fail @refusal(:not_a_stress))
+      @add_sample(line)
     }
     :nothing => fail @refusal(:text_after_end)
   }
 }
 
-fn Parser.finish(take self) -> Record {
+fn Parser.finish(take self) -> List<Piece> {
   if @expected is not :nothing { fail @refusal(:no_end) }
-  sample_rate = @sample_rate else panic("the sample rate comes before the end")
-  Record { curve: take @curve, sample_rate, samples: take @samples }
+  if @skips.go_past(@sample_count) { fail BadSkips.go_past(@sample_count) }
+  if @pieces.is_empty() { fail BadSkips.leave_nothing }
+  take @pieces
+}
+
+pub fn load_pieces(path: Path, take skips: Skips) -> List<Piece> {
+  claim if succeeds { not result.is_empty() }
+
+  var parser = Parser { skips }
+  io.reader(path).each_line(max_line_bytes, line => parser.add_line(line))
+  parser.finish()
 }
 
 pub fn load(path: Path) -> Record {
-  var parser = Parser {}
-  io.reader(path).each_line(max_line_bytes, line => parser.add_line(line))
-  parser.finish()
+  var pieces = load_pieces(path, Skips([])) catch BadSkips(_) { panic("there are no skips") }
+  pieces.remove(0).recorded
 }

@@ -1,11 +1,14 @@
 import system { FakeDisk }
 import tasks
+import ./helpers { skips_of }
 
-fn parse(contents: [u8]) -> Record {
-  var parser = Parser {}
+fn pieces_in(contents: [u8], pairs: [(Int, Int)]) -> List<Piece> {
+  var parser = Parser { skips: skips_of(pairs) }
   for line in contents.split('\n') { parser.add_line(line) }
   parser.finish()
 }
+
+fn parse(contents: [u8]) -> Record { pieces_in(contents, [])[0].recorded }
 
 fn with_sample(sample: Str) -> Text { "curve: plate\nhertz: 1\n0\n{sample}\nend: 2" }
 
@@ -25,7 +28,11 @@ test "any stress reads back as it was written" (stress: Stress) {
 
 test "a sample that isn't a stress is refused" {
   sample = each("NaN", "inf", "1e999", "10000.001", "-10000.001", "1,5", "1 2", "ERR", "hertz: 2")
-  expect parse(with_sample(sample)) fails BadRecord { line_number: 4, problem: :not_a_stress }
+  expect parse(with_sample(sample)) fails BadRecord {
+    line_number: 4,
+    problem: :not_a_stress,
+    sample_number: some(2),
+  }
 }
 
 test "a sample rate that isn't one is refused" {
@@ -33,17 +40,19 @@ test "a sample rate that isn't one is refused" {
   expect parse("curve: plate\nhertz: {hertz}\n0\n1\nend: 2") fails BadRecord {
     line_number: 2,
     problem: :no_sample_rate,
+    ..,
   }
 }
 
-expect parse("hertz: 1\n0\n1\nend: 2") fails BadRecord { line_number: 1, problem: :no_curve }
-expect parse(with_sample("")) fails BadRecord { line_number: 5, problem: :wrong_count }
-expect parse(with_sample("1\n2")) fails BadRecord { line_number: 6, problem: :wrong_count }
-expect parse("{whole}\n4") fails BadRecord { line_number: 10, problem: :text_after_end }
+expect parse("hertz: 1\n0\n1\nend: 2") fails BadRecord { line_number: 1, problem: :no_curve, .. }
+expect parse(with_sample("")) fails BadRecord { line_number: 5, problem: :wrong_count, .. }
+expect parse(with_sample("1\n2")) fails BadRecord { line_number: 6, problem: :wrong_count, .. }
+expect parse("{whole}\n4") fails BadRecord { line_number: 10, problem: :text_after_end, .. }
 
 expect parse("curve: plate\nhertz: 1\n5\nend: 1") fails BadRecord {
   line_number: 4,
   problem: :too_few_samples,
+  ..,
 }
 
 test "a record that's cut short anywhere is refused" {
@@ -63,6 +72,50 @@ test "a sample's line that's lost or doubled is noticed" {
     problem: :wrong_count,
     ..,
   }
+}
+
+fn record_of(samples: Str) -> Text {
+  "curve: plate\nhertz: 1\n{samples.replace(" ", "\n")}\nend: {samples.words().count()}"
+}
+
+test "skips cut a record into pieces, and blank lines and comments aren't samples" {
+  pieces =
+    pieces_in("curve: plate\nhertz: 1\nNaN\n1\n2\n\nERR\n# Wet.\n9\n3\nend: 6", [(1, 1), (4, 5)])
+  expect pieces == [
+    Piece {
+      offset: 1,
+      recorded: Record { curve: "plate", sample_rate: 1000, samples: [1000, 2000] },
+    },
+    Piece { offset: 5, recorded: Record { curve: "plate", sample_rate: 1000, samples: [3000] } },
+  ]
+}
+
+test "a skipped sample may hold anything" (held: List<u8>) {
+  line = held.trim()
+  if held.has('\n') or line.is_empty() or line.starts_with("#") or line.starts_with("end:") {
+    return
+  }
+
+  expect pieces_in(record_of("1 ? 2").bytes.replace("?", held), [(2, 2)])
+    == pieces_in(record_of("1 0 2"), [(2, 2)])
+}
+
+test "a record is unreadable before a skip goes past it, and that's before all are skipped" {
+  expect pieces_in(record_of("NaN 1 NaN"), [(1, 1), (4, 4)]) fails BadRecord {
+    line_number: 5,
+    problem: :not_a_stress,
+    sample_number: some(3),
+  }
+
+  expect pieces_in("curve: plate\nhertz: 1\n0\n1", [(1, 9)]) fails BadRecord {
+    problem: :no_end,
+    ..,
+  }
+
+  expect pieces_in(with_sample("1\n2"), [(3, 3)]) fails BadRecord { problem: :wrong_count, .. }
+  expect pieces_in(record_of("1"), [(1, 1)]) fails BadRecord { problem: :too_few_samples, .. }
+  expect pieces_in(record_of("1 2 3"), [(1, 4)]) fails BadSkips.go_past(3)
+  expect pieces_in(record_of("1 2 3"), [(1, 3)]) fails BadSkips.leave_nothing
 }
 
 // It takes several reads, and its lines are of many lengths, so that some are split between two.

@@ -1,9 +1,4 @@
-pub fn skips_of(pairs: [(Int, Int)]) -> Skips {
-  Skips(pairs.map(((first, last)) => Skip {
-    first: Integer.from_int(first),
-    last: Integer.from_int(last),
-  }))
-}
+import ./helpers { skips_of }
 
 fn listed(skips: Skips) -> Text {
   skips.merged.map(skip => "{skip.first}-{skip.last}").join(" ")
