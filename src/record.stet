@@ -43,6 +43,8 @@ type Parser {
 // Returns the value in a line such as `curve: plate`.
 fn value_of(line: [u8], label: Str) -> Str? { (try line.strip_prefix(label)).trim().utf8() }
 
+fn is_ignored(line: [u8]) -> Bool { line.is_empty() or line.starts_with("#") }
+
 fn parse_sample_rate(line: [u8]) -> Millihertz? {
   hertz = try Thousandths.read(try value_of(line, "hertz:"))
   Millihertz.of(hertz.units)
@@ -82,7 +84,7 @@ fn Parser.add_sample(edit self, line: [u8]) {
 fn Parser.add_line(edit self, raw_line: [u8]) {
   @line_number += 1
   line = raw_line.trim()
-  if line.is_empty() or line.starts_with("#") { return }
+  if is_ignored(line) { return }
 
   match @expected {
     :curve => {
@@ -112,11 +114,39 @@ fn Parser.finish(take self) -> List<Piece> {
   take @pieces
 }
 
+// Whether the next line is a skipped sample, if it begins like this.
+fn Parser.would_skip(self, start: [u8]) -> Bool {
+  line = start.trim()
+  @expected is :sample_or_end
+    and @skips.has(@sample_count + 1)
+    and not is_ignored(line)
+    and not line.starts_with("end:")
+}
+
+// A skipped sample may be any text, so one that's too long is cut short and not refused.
+fn Parser.next_line(self, edit reader: io.Reader) -> List<u8>? {
+  reader.read_line(max_line_bytes) catch e {
+    start = copy reader.buffered().first_items(max_line_bytes)
+    if e.reason is not :too_large or not @would_skip(start) { fail e }
+    while reader.fill(1) > 0 and reader.buffered()[0] != '\n' {
+      reader.skip(reader.buffered().find_or_end('\n'))
+    }
+
+    _ = reader.read_line()  // Only the line break is left, and this has the reader count the line.
+    start
+  }
+}
+
 pub fn load_pieces(path: Path, take skips: Skips) -> List<Piece> {
   claim if succeeds { not result.is_empty() }
 
-  var parser = Parser { skips }
-  io.reader(path).each_line(max_line_bytes, line => parser.add_line(line))
+  var parser = Parser { skips }, reader = io.reader(path)
+  while parser.skips.go_past(parser.sample_count) and parser.next_line(edit reader) is some(line) {
+    parser.add_line(line)
+  }
+
+  // This is faster, and will do once there's nothing left to skip.
+  reader.each_line(max_line_bytes, line => parser.add_line(line))
   parser.finish()
 }
 

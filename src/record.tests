@@ -139,6 +139,11 @@ test "a disk that fails at any call makes the record unreadable, and not shorter
   expect load("long") fails io.Error { .. }
 }
 
+test "a disk that fails among skipped samples makes the record unreadable too" {
+  Fs.failing_calls = [each(0..9)]
+  expect load_pieces("long", skips_of([(3, long_samples.size)])) fails io.Error { .. }
+}
+
 const megabyte = 1_000_000
 
 // Loads the record as a machine would whose memory is much smaller than the file.
@@ -158,6 +163,36 @@ test "a line can take a million bytes with its line break, and no more" {
   Fs.write_file("over", "{"#".repeat(megabyte)}\n{whole}")
   expect load("fits") == parse(whole)
   expect load("over") fails io.Error { reason: :too_large, line_number: 1, .. }
+}
+
+test "a skipped sample may be longer than a line can be, and than fits in memory" {
+  zeros = List.filled(each(megabyte - 1, megabyte, 24 * megabyte), u8(0))
+  Fs.write_file("large", record_of("1 ? 2").bytes.replace("?", zeros))
+  pieces = tasks.isolated(
+    limits: tasks.Limits { memory: 6 * megabyte },
+    () => load_pieces("large", skips_of([(2, 2)])),
+  )
+  expect pieces == pieces_in(record_of("1 0 2"), [(2, 2)])
+}
+
+test "any other line that's too long is still refused, by its own number" {
+  long = "0".repeat(megabyte)
+  (line, last_skipped) = each((copy long, 2), ("#{long}", 3), ("end:{long}", 3))
+  Fs.write_file("over", record_of("1 {long} {line} 2 3"))
+  expect load_pieces("over", skips_of([(2, last_skipped), (5, 5)])) fails io.Error {
+    reason: :too_large,
+    line_number: 5,
+    ..,
+  }
+}
+
+test "a record that stops in a long skipped sample is cut short" {
+  Fs.write_file("stops", "curve: plate\nhertz: 1\n0\n1\n{"0".repeat(2 * megabyte)}")
+  expect load_pieces("stops", skips_of([(3, 3)])) fails BadRecord {
+    line_number: 5,
+    problem: :no_end,
+    ..,
+  }
 }
 
 type Cut = Int where 0 <= it < whole.size

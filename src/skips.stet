@@ -69,5 +69,5 @@ pub fn Skips.has(self, sample: Size) -> Bool {
 pub fn Skips.go_past(self, sample: Size) -> Bool {
   claim result == any skip in @merged { skip.last.value() > sample }
 
-  @merged.any(skip => not is_at_most(skip.last, sample))
+  @merged.last() is some(skip) and not is_at_most(skip.last, sample)
 }
