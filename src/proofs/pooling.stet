@@ -1,0 +1,35 @@
+// Adding up pieces that have one damage per hour doesn't change it.
+part of pooling
+
+proof fn sums_score_the_same(per_hour: Int, charges: [Charge]) {
+  require not charges.is_empty(), all_score(per_hour, charges)
+  claim damage.is_per_hour(
+    per_hour,
+    charges.sum(charge => charge.damage),
+    joint_count(charges),
+    joint_rate(charges),
+  )
+
+  earlier = charges[..charges.size - 1]
+  if not earlier.is_empty() {
+    sums_score_the_same(per_hour, earlier)
+    one_more_scores_the_same(
+      per_hour,
+      earlier.sum(charge => charge.damage),
+      joint_count(earlier),
+      joint_rate(earlier),
+      charges[charges.size - 1],
+    )
+  }
+}
+
+proof fn one_more_scores_the_same(per_hour: Int, total: Int, count: Int, rate: Int, next: Charge) {
+  require rate > 0, damage.is_per_hour(per_hour, total, count, rate)
+  require damage.is_per_hour(per_hour, next.damage, next.sample_count, next.sample_rate)
+  claim damage.is_per_hour(
+    per_hour,
+    total + next.damage,
+    count * next.sample_rate + next.sample_count * rate,
+    rate * next.sample_rate,
+  )
+}
