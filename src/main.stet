@@ -3,6 +3,7 @@ import cli
 import io
 import ./gauge { Gauge }
 import ./legacy { Legacy }
+import ./location { Location }
 import ./report
 import ./units { BinWidth, kpa_per_mpa }
 
@@ -63,6 +64,15 @@ fn examine_all(files: [cli.File], width: BinWidth) -> List<Gauge> {
   gauges
 }
 
+// Whether the locations say what was found in the files, with one for each name.
+spec fn are_of_files(locations: [Location], files: [cli.File], width: BinWidth) -> Bool {
+  any examine_all returned gauges {
+    were_examined(gauges, files, width)
+      and locations.size == gauges.size
+      and every i, examined in gauges { locations[i].is_of(examined) }
+  }
+}
+
 // **The old module is only called where its crash is caught.**
 claim never uses Legacy except [legacy.rainflow, legacy.damage_per_cycle]
 
@@ -72,22 +82,22 @@ fn main() -> u8 {
   claim cli.read<Options> failed
     or (io.write_stdout failed and result == 3)
     or any cli.read<Options> returned options {
-      any report.whole(gauges, width) returned text {
+      any report.whole(locations, width) returned text {
         width == options.bin_width.units * 100
-          and were_examined(gauges, options.records, width)
+          and are_of_files(locations, options.records, width)
           and io.printed() == text.bytes
           and result
-            == if gauges.any(examined => examined.verdict is :unassessed(_)) { 1 } else { 0 }
+            == if locations.any(examined => examined.verdict is :unassessed(_)) { 1 } else { 0 }
       }
     }
 
   options = cli.read<Options>("rainflow") catch e { return cli.report(e) }
   width = BinWidth(options.bin_width.units * kpa_per_mpa / 10)
-  gauges = examine_all(options.records, width)
+  locations = examine_all(options.records, width).map(examined => location.of_gauge(examined))
 
-  io.write_stdout(report.whole(gauges, width)) catch e {
+  io.write_stdout(report.whole(locations, width)) catch e {
     return io.report(3, "rainflow: the report is incomplete: {e}")
   }
 
-  if gauges.all(examined => examined.verdict is :assessed(_)) { 0 } else { 1 }
+  if locations.all(examined => examined.verdict is :assessed(_)) { 0 } else { 1 }
 }

@@ -547,10 +547,10 @@ type Levels = List<Level> where 2 <= it.size <= 12
 type Hertz = Int where 1 <= it <= 3
 type Curve = plate | bolted | stiffener | coverplate | riveted
 type Saved = whole | twice_over | cut_short | missing
-data Location { levels: Levels, hertz: Hertz, curve: Curve, saved: Saved }
-type Bridge = List<Location> where 1 <= it.size <= 5
+data Site { levels: Levels, hertz: Hertz, curve: Curve, saved: Saved }
+type Bridge = List<Site> where 1 <= it.size <= 5
 
-fn save(name: Str, location: Location) {
+fn save(name: Str, location: Site) {
   if location.saved is :missing { return }
   levels = if location.saved is :twice_over {
     location.levels + location.levels
@@ -576,7 +576,7 @@ fn old_damage(curve: Str, samples: [Stress]) -> F64? {
 }
 
 // A pass does the damage that playing it again would add. It's none for an unassessed location.
-fn model_per_hour(location: Location) -> F64? {
+fn model_per_hour(location: Site) -> F64? {
   if location.saved is :cut_short | :missing { return none }
   if location.levels.min() == location.levels.max() { return none }
   samples = location.levels.map(level => Stress(level * 100_000))

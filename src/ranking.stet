@@ -1,23 +1,24 @@
 // Orders the assessed locations by damage per hour, worst first.
-import ./gauge { Estimate, Gauge }
+import ./gauge { Estimate }
+import ./location { Location }
 
 pub data Place { rank: Int, name: Text, estimate: Estimate }
 
-spec fn is_place_of(place: Place, examined: Gauge) -> Bool {
+spec fn is_place_of(place: Place, examined: Location) -> Bool {
   place.name == examined.name
     and examined.verdict is :assessed(estimate)
     and identical(place.estimate, estimate)
 }
 
 // Equal locations share a rank, and are listed in the order that they were given.
-pub fn rank(gauges: [Gauge]) -> List<Place> {
+pub fn rank(locations: [Location]) -> List<Place> {
   // Every assessed location has a place, and no other does.
-  claim result.size == gauges.count(examined => examined.verdict is :assessed(_))
+  claim result.size == locations.count(examined => examined.verdict is :assessed(_))
   claim every place in result {
-    any examined in gauges { is_place_of(place, examined) }
+    any examined in locations { is_place_of(place, examined) }
   }
 
-  claim every examined in gauges {
+  claim every examined in locations {
     if examined.verdict is :assessed(_) {
       any place in result { is_place_of(place, examined) }
     }
@@ -37,7 +38,7 @@ pub fn rank(gauges: [Gauge]) -> List<Place> {
     place.rank == 1 + result.count(other => other.estimate.per_hour > place.estimate.per_hour)
   }
 
-  assessed = gauges.filter_map(examined => {
+  assessed = locations.filter_map(examined => {
     :assessed(estimate) = examined.verdict else return none
     (examined.name, estimate)
   })

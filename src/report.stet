@@ -3,10 +3,11 @@ import printf
 import system
 import unicode
 import ./damage { Damage }
-import ./gauge { Estimate, Gauge, Reason }
-import ./histogram { Row }
+import ./gauge { Estimate, Reason }
+import ./location { Failure, Location }
 import ./ranking { Place }
 import ./stillness { max_spread_kpa }
+import ./tally { Line }
 import ./units { BinWidth, Thousandths }
 
 fn mpa(kpa: Int) -> Text { Thousandths.units(kpa).text().without_trailing_zeros() }
@@ -49,32 +50,50 @@ fn explain(reason: Reason) -> Text {
   })
 }
 
-// Whether the line has both counters' counts, and names the gauge just when they differ.
-spec fn is_line_for(line: [Text], row: Row, name: Str) -> Bool {
-  line is [_, _, old_full, new_full, old_half, new_half, mark]
+fn describe(failure: Failure) -> Text {
+  if failure.record_name is some(name) {
+    "{label(name)}: {explain(failure.reason)}"
+  } else {
+    explain(failure.reason)
+  }
+}
+
+fn name_list(names: [Text]) -> Text {
+  claim every name in names { result.contains(label(name)) }
+  claim if names is [only] { result == label(only) }
+
+  names.map(name => label(name)).join(", ")
+}
+
+// Whether the cells have both counters' counts, and name just the records in which they differ.
+spec fn is_line_for(cells: [Text], line: Line) -> Bool {
+  row = line.row
+  cells is [_, _, old_full, new_full, old_half, new_half, mark]
     and old_full == "{row.old_bin.full}"
     and new_full == "{row.new_bin.full}"
     and old_half == "{row.old_bin.half}"
     and new_half == "{row.new_bin.half}"
-    and mark == if row.old_bin == row.new_bin { "" } else { "DIFFERENT in {label(name)}" }
+    and mark
+      == if line.differs_in.is_empty() { "" } else { "DIFFERENT in {name_list(line.differs_in)}" }
 }
 
-// Whether the text has a table with a line for each of the gauge's rows, below its headings.
-spec fn shows_rows(text: [u8], examined: Gauge) -> Bool {
+// Whether the text has a table with each of the location's lines, below its headings.
+spec fn shows_rows(text: [u8], examined: Location) -> Bool {
   any unicode.format_table(cells, _) returned table_text {
     text.contains(table_text)
-      and cells.size == examined.rows.size + 1
-      and every i, row in examined.rows { is_line_for(cells[i + 1], row, examined.name) }
+      and cells.size == examined.lines.size + 1
+      and every i, line in examined.lines { is_line_for(cells[i + 1], line) }
   }
 }
 
-fn histogram_table(examined: Gauge, width: BinWidth) -> Text {
+fn histogram_table(examined: Location, width: BinWidth) -> Text {
   claim shows_rows(result, examined)
 
   var cells: List<List<Text>> = [
     ["From MPa", "Below", "Old full", "New full", "Old half", "New half"],
   ]
-  for row in examined.rows {
+  for line in examined.lines {
+    row = line.row
     low = row.index * width
     cells.push([
       mpa(low),
@@ -83,20 +102,20 @@ fn histogram_table(examined: Gauge, width: BinWidth) -> Text {
       "{row.new_bin.full}",
       "{row.old_bin.half}",
       "{row.new_bin.half}",
-      if row.differs() { "DIFFERENT in {label(examined.name)}" } else { "" },
+      if line.differs_in.is_empty() { "" } else { "DIFFERENT in {name_list(line.differs_in)}" },
     ])
   }
 
   unicode.format_table(cells, List.filled(6, unicode.Align.right))
 }
 
-fn section(examined: Gauge, width: BinWidth) -> Text {
-  claim examined.rows.is_empty() or shows_rows(result, examined)
+fn section(examined: Location, width: BinWidth) -> Text {
+  claim examined.lines.is_empty() or shows_rows(result, examined)
 
   var text = "Gauge {label(examined.name)}\n"
-  if not examined.rows.is_empty() {
+  if not examined.lines.is_empty() {
     text.add(histogram_table(examined, width))
-    differences = examined.rows.count(row => row.differs())
+    differences = examined.lines.count(line => not line.differs_in.is_empty())
     text.add(
       if differences == 0 {
         "The counters agree in every bin.\n"
@@ -108,32 +127,49 @@ fn section(examined: Gauge, width: BinWidth) -> Text {
 
   text.add(match examined.verdict {
     :assessed(estimate) => "Damage: {lives(estimate.damage)} in {hours(estimate)} h\n"
-    :unassessed(reason) => "UNASSESSED: {explain(reason)}\n"
+    :unassessed(failures) => failures.map(failure => "UNASSESSED: {describe(failure)}\n").join("")
   })
 
   text
 }
 
-fn unassessed_line(name: Str, reason: Reason) -> Text {
+fn unassessed_line(name: Str, failure: Failure) -> Text {
   claim result.starts_with("  {label(name)}: ")
 
-  "  {label(name)}: {explain(reason)}\n"
+  "  {label(name)}: {describe(failure)}\n"
 }
 
-fn unassessed_list(gauges: [Gauge]) -> Text {
-  claim every examined in gauges {
-    if examined.verdict is :unassessed(reason) {
-      result.contains(unassessed_line(examined.name, reason))
+fn unassessed_lines(name: Str, failures: [Failure]) -> Text {
+  claim every failure in failures { result.contains(unassessed_line(name, failure)) }
+
+  var lines = ""
+  for at, failure in failures {
+    invariant every done in failures[..at] { lines.contains(unassessed_line(name, done)) }
+
+    lines.add(unassessed_line(name, failure))
+  }
+
+  lines
+}
+
+fn unassessed_list(locations: [Location]) -> Text {
+  claim every examined in locations {
+    if examined.verdict is :unassessed(failures) {
+      every failure in failures { result.contains(unassessed_line(examined.name, failure)) }
     }
   }
 
   var lines = ""
-  for at, examined in gauges {
-    invariant every done in gauges[..at] {
-      if done.verdict is :unassessed(reason) { lines.contains(unassessed_line(done.name, reason)) }
+  for at, examined in locations {
+    invariant every done in locations[..at] {
+      if done.verdict is :unassessed(failures) {
+        every failure in failures { lines.contains(unassessed_line(done.name, failure)) }
+      }
     }
 
-    if examined.verdict is :unassessed(reason) { lines.add(unassessed_line(examined.name, reason)) }
+    if examined.verdict is :unassessed(failures) {
+      lines.add(unassessed_lines(examined.name, failures))
+    }
   }
 
   if lines.is_empty() { "" } else { "UNASSESSED, and not known to be healthy\n{lines}\n" }
@@ -173,22 +209,22 @@ fn ranking_table(places: [Place]) -> Text {
 }
 
 // The unassessed locations go above the ranking, since its foot is where the healthy ones are.
-pub fn whole(gauges: [Gauge], width: BinWidth) -> Text {
-  // **Every bin of every gauge is shown.**
-  claim every examined in gauges { examined.rows.is_empty() or shows_rows(result, examined) }
+pub fn whole(locations: [Location], width: BinWidth) -> Text {
+  // **Every bin of every location is shown.**
+  claim every examined in locations { examined.lines.is_empty() or shows_rows(result, examined) }
 
   // **Every location is there, as unassessed or in the ranking.**
-  claim every examined in gauges {
-    if examined.verdict is :unassessed(reason) {
-      result.contains(unassessed_line(examined.name, reason))
+  claim every examined in locations {
+    if examined.verdict is :unassessed(failures) {
+      every failure in failures { result.contains(unassessed_line(examined.name, failure)) }
     }
   }
 
   claim any ranking.rank(ranked) returned places {
-    identical(ranked, gauges) and (places.is_empty() or shows_places(result, places))
+    identical(ranked, locations) and (places.is_empty() or shows_places(result, places))
   }
 
   var text = ""
-  for examined in gauges { text.add("{section(examined, width)}\n") }
-  text + unassessed_list(gauges) + ranking_table(ranking.rank(gauges))
+  for examined in locations { text.add("{section(examined, width)}\n") }
+  text + unassessed_list(locations) + ranking_table(ranking.rank(locations))
 }

@@ -1,14 +1,18 @@
 import system
-import ./histogram { Bin }
+import ./gauge { Gauge }
+import ./histogram { Bin, Row }
 
 // The lines that name a location: its heading, its rank, a bin that differs, and why it's
 // unassessed.
 fn lines_naming(file_name: [u8]) -> List<Text> {
   name = system.decode_file_name(file_name)
   estimate = Estimate { curve: "plate", hours: 1.0, damage: 0, per_hour: 0 }
-  ranked = whole([Gauge { name, rows: [], verdict: :assessed(estimate) }], 1)
+  ranked = whole([location.of_gauge(Gauge { name, rows: [], verdict: :assessed(estimate) })], 1)
   row = Row { index: 0, old_bin: Bin { half: 1 }, new_bin: Bin {} }
-  refused = whole([Gauge { name, rows: [row], verdict: :unassessed(:counters_disagree) }], 1)
+  refused = whole(
+    [location.of_gauge(Gauge { name, rows: [row], verdict: :unassessed(:counters_disagree) })],
+    1,
+  )
 
   [ranked.lines()[0], ranked.lines()[5], refused.lines()[2], refused.lines()[7]]
 }
