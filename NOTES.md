@@ -43,7 +43,7 @@ None.
 - If the old module's process ends during a call, for any cause, that's a crash. It isn't retried.
 - A piece lasts its number of samples divided by its sample rate.
 - Locations with exactly equal damage per hour share a rank, and stay in the order first given.
-- A second `--survey` is a wrong command line, since ignoring one would break rule 6.
+- With a survey, no option may be given twice, since ignoring a survey would break rule 6.
 - A survey's `#` only begins a comment at the start of a line, so a name may have one.
 - A record's path may lead anywhere, by `..` or a link. If it can't be read, the reason gives the
   path that was tried, with the survey's folder in front.

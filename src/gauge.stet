@@ -5,7 +5,7 @@ import ./damage { Damage, Nonsense }
 import ./histogram { Row }
 import ./legacy { Crashed, Legacy, UnknownCurve }
 import ./rainflow { Cycles }
-import ./record { BadRecord, Record }
+import ./record { BadRecord, BadSkips, Record }
 import ./stillness { Stretch }
 import ./swings
 import ./units { BinWidth, Range }
@@ -20,6 +20,9 @@ pub type Reason =
   | still(Stretch)
   | unknown_curve(name: Text)
   | nonsense(Nonsense)
+  | bad_skips(BadSkips)  // This and the rest only come from a survey.
+  | other_curve(name: Text, first: Text)
+  | no_records
 
 pub data Estimate { curve: Text, hours: F64, damage: Damage, per_hour: Damage }
 
@@ -72,7 +75,7 @@ spec fn counters_agree(recorded: Record, width: BinWidth) -> Bool {
 // Whether the reason really applies, to a record that has been read.
 spec fn applies(reason: Reason, recorded: Record, rows: [Row]) -> Bool {
   match reason {
-    :unreadable(_) | :bad_record(_) => false
+    :unreadable(_) | :bad_record(_) | :bad_skips(_) | :other_curve(_, _) | :no_records => false
     :old_counter_failed(_) => Legacy.rainflow failed
     :old_module_crashed =>
       legacy.rainflow failed Crashed(_) or legacy.damage_per_cycle failed Crashed(_)
@@ -126,7 +129,7 @@ pub fn examine(take name: Text, path: Path, width: BinWidth) -> Gauge {
   assess(name, loaded, width)
 }
 
-fn assess(take name: Text, recorded: Record, width: BinWidth) -> Gauge {
+pub fn assess(take name: Text, recorded: Record, width: BinWidth) -> Gauge {
   claim result.name == old name
 
   // **Nor does one that the counters disagree on, or whose damage is nonsense.**

@@ -1,24 +1,32 @@
 // rainflow [--bin-width MPA] RECORD...
+// rainflow [--bin-width MPA] --survey FILE
 import cli
 import io
+import settings
 import ./gauge { Gauge }
 import ./legacy { Legacy }
 import ./location { Location }
 import ./report
+import ./survey { BadSurvey, NoLocation, Plan }
 import ./units { BinWidth, kpa_per_mpa }
 
 type Tenths = Decimal(1)
 type BinMpa = Tenths where 0.1 <= it <= 1000, "must be from 0.1 to 1000"
-type Records = List<cli.File> where it.size > 0
 
 // Counts the stress cycles in each gauge's record, with the old counter and the new one, and ranks
 // the gauges' locations by damage per hour.
 data Options {
-  records: Records,       // a file for each gauge location
-  bin_width: BinMpa = 5,  // the width of the histograms' bins
+  records: List<cli.File>,  // a file for each gauge location
+  survey: cli.File?,        // a list of each location's records, in place of RECORD
+  bin_width: BinMpa = 5,    // the width of the histograms' bins
 }
+  where records.size > 0 or survey is not none,
+    "too few arguments for RECORD...: expected at least 1",
+    records.size == 0 or survey is none, "give records or --survey, but not both"
 
-Options is cli.Cli { records as "RECORD", bin_width as "--bin-width MPA" }
+Options is cli.Cli {
+  records as "RECORD", survey as "--survey FILE", bin_width as "--bin-width MPA"
+}
 
 spec fn first_mention(files: [cli.File], name: Str) -> Int {
   files.find_where(file => file.text() == name) else files.size
@@ -73,6 +81,16 @@ spec fn are_of_files(locations: [Location], files: [cli.File], width: BinWidth) 
   }
 }
 
+fn load_survey() -> List<Plan> {
+  // A second --survey would otherwise take the first's place, and lose its locations.
+  _ = cli.read<Options>("rainflow", reject_repeats: true)
+
+  settings.load(() => {
+    file = cli.given<Options>().survey else panic("main has seen --survey")
+    survey.load(file.path())
+  })
+}
+
 // **The old module is only called where its crash is caught.**
 claim never uses Legacy except [legacy.rainflow, legacy.damage_per_cycle]
 
@@ -93,7 +111,21 @@ fn main() -> u8 {
 
   options = cli.read<Options>("rainflow") catch e { return cli.report(e) }
   width = BinWidth(options.bin_width.units * kpa_per_mpa / 10)
-  locations = examine_all(options.records, width).map(examined => location.of_gauge(examined))
+  locations = if options.survey is some(file) {
+    plans = load_survey() catch e {
+      return match e {
+        cli.Error(error) => cli.report(error)
+        io.Error(error) => io.report(2, "rainflow: can't read {error}")
+        BadSurvey(bad) =>
+          io.report(2, "rainflow: {file}: line {bad.line_number}: {bad.problem.message}")
+        NoLocation(_) => io.report(2, "rainflow: {file}: the survey has no location")
+      }
+    }
+
+    plans.map(plan => location.examine(plan, width))
+  } else {
+    examine_all(options.records, width).map(examined => location.of_gauge(examined))
+  }
 
   io.write_stdout(report.whole(locations, width)) catch e {
     return io.report(3, "rainflow: the report is incomplete: {e}")

@@ -43,7 +43,7 @@ pub spec fn is_pool_of(estimate: Estimate, charges: [Charge]) -> Bool {
 data Length { ticks: Integer, rate: Integer }
 
 // The rate only grows if it has to, so pieces that share a sample rate just add up their samples.
-fn Length.plus(self, sample_count: Size, sample_rate: Millihertz) -> Length {
+fn Length.plus(take self, sample_count: Size, sample_rate: Millihertz) -> Length {
   claim if @rate.value() > 0 { result.rate.value() > 0 }
   claim result.ticks.value() * @rate.value() * sample_rate
     == (@ticks.value() * sample_rate + sample_count * @rate.value()) * result.rate.value()

@@ -31,9 +31,11 @@ fn label(name: Str) -> Text {
   "\"{escaped}\""
 }
 
-fn explain(reason: Reason) -> Text {
+fn explain(reason: Reason, numbers_samples: Bool) -> Text {
   printf.replace_control_chars(match reason {
     :unreadable(error) => "can't read {error}"
+    :bad_record(bad) if numbers_samples and bad.sample_number is some(number) =>
+      "line {bad.line_number} (sample {number}): {bad.problem.message}"
     :bad_record(bad) => "line {bad.line_number}: {bad.problem.message}"
     :old_counter_failed(message) => "the old counter failed: {message}"
     :old_module_crashed => "the old module crashed"
@@ -47,14 +49,19 @@ fn explain(reason: Reason) -> Text {
       "the curve gives an impossible damage, {value}, for a range of {mpa(range)} MPa"
     :nonsense(:less_than_smaller_range(range, value)) =>
       "the curve gives less damage, {value}, for {mpa(range)} MPa than for a smaller range"
+    :bad_skips(:go_past(last_sample)) => "a skip goes past the last sample, {last_sample}"
+    :bad_skips(:leave_nothing) => "every sample is skipped"
+    :other_curve(name, first) => "its curve is \"{name}\", not \"{first}\""
+    :no_records => "there are no records"
   })
 }
 
+// A survey's record is named, and its bad sample is numbered so that it can be skipped.
 fn describe(failure: Failure) -> Text {
   if failure.record_name is some(name) {
-    "{label(name)}: {explain(failure.reason)}"
+    "{label(name)}: {explain(failure.reason, numbers_samples: true)}"
   } else {
-    explain(failure.reason)
+    explain(failure.reason, numbers_samples: false)
   }
 }
 
@@ -109,10 +116,23 @@ fn histogram_table(examined: Location, width: BinWidth) -> Text {
   unicode.format_table(cells, List.filled(6, unicode.Align.right))
 }
 
+fn heading(examined: Location) -> Text {
+  :survey(records) = examined.source else return "Gauge {label(examined.name)}\n"
+
+  var text = "Location {label(examined.name)}\n"
+  for skipped in records {
+    for skip in skipped.skips.merged {
+      text.add("Skipped: {label(skipped.record_name)}, samples {skip.first} to {skip.last}\n")
+    }
+  }
+
+  text
+}
+
 fn section(examined: Location, width: BinWidth) -> Text {
   claim examined.lines.is_empty() or shows_rows(result, examined)
 
-  var text = "Gauge {label(examined.name)}\n"
+  var text = heading(examined)
   if not examined.lines.is_empty() {
     text.add(histogram_table(examined, width))
     differences = examined.lines.count(line => not line.differs_in.is_empty())

@@ -4,8 +4,8 @@ import settings
 import system
 import ./skips { Skip }
 
-// One record, by the name that the survey gives it.
-pub data Entry { name: Text, path: Path, skips: List<Skip> }
+// One record, by the name that the survey gives it. A name with a zero byte has no path.
+pub data Entry { name: Text, path: Path?, skips: List<Skip> }
 
 pub data Plan { name: Text, entries: List<Entry> }
 
@@ -51,7 +51,7 @@ fn Parser.name_in(self, value: [u8]) -> Text {
   system.decode_file_name(value.trim())
 }
 
-fn Parser.add_line(edit self, raw_line: [u8], path_of: fn(Str) -> Path) {
+fn Parser.add_line(edit self, raw_line: [u8], path_of: fn(Str) -> Path?) {
   @line_number += 1
   line = raw_line.trim()
   if line.is_empty() or line.starts_with("#") { return }
@@ -75,7 +75,7 @@ fn Parser.add_line(edit self, raw_line: [u8], path_of: fn(Str) -> Path) {
   }
 }
 
-fn parse(contents: [u8], path_of: fn(Str) -> Path) -> List<Plan> {
+fn parse(contents: [u8], path_of: fn(Str) -> Path?) -> List<Plan> {
   var parser = Parser {}
   for line in (contents.strip_prefix("\u{feff}") else contents).split('\n') {
     parser.add_line(line, path_of)
@@ -92,8 +92,5 @@ fn path_text(survey_name: Str, record_name: Str) -> Text {
 
 // Call this inside `settings.load`, which is what lets the program read the files that are named.
 pub fn load(path: Path) -> List<Plan> {
-  parse(settings.read_file(path), name => {
-    // Only a name with a zero byte is refused. It gets an invalid path, and so can't be read.
-    Path.read(path_text(path.display(), name)) else "./{name}"
-  })
+  parse(settings.read_file(path), name => Path.read(path_text(path.display(), name)))
 }

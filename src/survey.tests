@@ -1,5 +1,5 @@
 fn outline(contents: [u8]) -> Text {
-  parse(contents, _ => "unused")
+  parse(contents, _ => none)
     .map(plan => {
       entries = plan.entries.map(
         entry => entry.name + entry.skips.map(skip => " {skip.first}-{skip.last}").join("")
@@ -91,7 +91,7 @@ test "names are only the same byte for byte" {
   )
 
   contents = concat(["location: ", a, "\nrecord: ", a, "\nlocation: ", b, "\nrecord: ", b])
-  expect parse(contents, _ => "unused").size == 2
+  expect parse(contents, _ => none).size == 2
 }
 
 test "a path is relative to the survey's folder, unless it's absolute" {
