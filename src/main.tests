@@ -3,6 +3,7 @@ import glue
 import sim
 import system
 import server/scenarios { CommandResult, run_command, write_file }
+import ./helpers { old_damage }
 import ./histogram { Bin }
 import ./legacy { Legacy }
 import ./units { BinWidth, Range, Stress, Thousandths }
@@ -563,18 +564,6 @@ fn save(name: Str, location: Site) {
   write_file(name, "curve: {location.curve.name}\nhertz: {location.hertz}\n{lines}{end}")
 }
 
-// The damage by the C module alone, with each half cycle as a half.
-fn old_damage(curve: Str, samples: [Stress]) -> F64? {
-  var sum = 0.0
-  for index, bin in Legacy.rainflow(samples, 100_000) catch _ { panic("the old counter failed") } {
-    value = (Legacy.damage_per_cycle(curve, [Range(index * 100_000)]) catch _ { return none })[0]
-    if value < 0.0 { return none }
-    sum += value * (F64(bin.full) + F64(bin.half) / 2.0)
-  }
-
-  sum
-}
-
 // A pass does the damage that playing it again would add. It's none for an unassessed location.
 fn model_per_hour(location: Site) -> F64? {
   if location.saved is :cut_short | :missing { return none }
@@ -983,5 +972,79 @@ test "a survey that can't be used gets a message, no report and exit code 2" wit
     write_file("empty", "# Nothing yet.\n")
     result = run_command(arguments)
     expect result.exit_code == 2 and result.stdout == "" and result.stderr.contains(message)
+  })
+}
+
+test "a bin that differs in any piece names its records, even if the sums agree" with scenarios {
+  with_tool(() => {
+    write_file("survey", "location: deck\nrecord: cut\nskip: 3 to 3\nrecord: swing\nrecord: last\n")
+    write_file("cut", record_of("0 100 NaN 0 100"))
+    write_file("last", record_of("0 100 0"))
+    for half in [2, 2, 1, 0] { Legacy.rainflow.answer_next([Bin { half }]) }
+    expect run_command("--survey survey --bin-width 200").stdout.starts_with("""
+      Location deck
+      Skipped: cut, samples 3 to 3
+      From MPa  Below  Old full  New full  Old half  New half
+             0    200         0         0         5         5  DIFFERENT in cut, last
+      The counters differ in 1 bin.
+      UNASSESSED: cut: the old and new counters disagree
+      UNASSESSED: last: the old and new counters disagree
+
+      """)
+  })
+}
+
+test "a crash on one piece fails its record, and all the other pieces are counted"
+    with scenarios, Legacy = FragileModule {} {
+  sim.allow_panics(1)
+  with_tool(() => {
+    write_file("survey", "location: deck\nrecord: cut\nskip: 4 to 4\nlocation: pier\nrecord: swing")
+    write_file("cut", record_of("0 100 0 NaN 0 80"))
+    output = run_command("--survey survey").stdout
+    expect output.contains("   1  pier") and output.starts_with("""
+      Location deck
+      Skipped: cut, samples 4 to 4
+      From MPa  Below  Old full  New full  Old half  New half
+            80     85         0         0         1         1
+      The counters agree in every bin.
+      UNASSESSED: cut: the old module crashed
+
+      """)
+  })
+}
+
+test "a survey's names are quoted wherever they wouldn't show as they are" with scenarios {
+  with_tool(() => {
+    write_file("survey", concat(["location: pier-", [u8(0xd6)], "\nrecord: a\x00b\nskip: 1 to 2"]))
+    expect run_command("--survey survey").stdout.lines().first_items(6) == [
+      `Location "pier-\x{d6}"`,
+      `Skipped: "a\x00b", samples 1 to 2`,
+      `UNASSESSED: "a\x00b": can't read "a\x00b": the path or the operation is invalid`,
+      "",
+      "UNASSESSED, and not known to be healthy",
+      `  "pier-\x{d6}": "a\x00b": can't read "a\x00b": the path or the operation is invalid`,
+    ]
+  })
+}
+
+test "what a skipped sample holds never changes the report" with scenarios {
+  held = each(
+    "NaN",
+    "100",
+    "-9999",
+    "1e999",
+    "1 2",
+    "curve: plate",
+    "end",
+    "\x00",
+    "0".repeat(2_000_000),
+  )
+  with_tool(() => {
+    write_file("survey", "location: deck\nrecord: cut\nskip: 3 to 3")
+    contents = record_of(each("0 100 ? 0 80", "0 100 ? 0 NaN"))
+    write_file("cut", contents.replace("?", "0"))
+    expected = run_command("--survey survey")
+    write_file("cut", contents.replace("?", held))
+    expect run_command("--survey survey") == expected
   })
 }
