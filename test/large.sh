@@ -18,6 +18,16 @@ test "$(grep -c 'The counters agree in every bin' out)" = 3
 # The day and the hour share a rank.
 test "$(tail -n 3 out | awk '{ printf "%s %s %s, ", $1, $2, $4 }')" = '1 dying 1.111, 2 day 24, 2 hour 1, '
 
+# Five days of hourly files share a rank with the hour too. Their samples would take 170 MB together.
+printf 'location: once\nrecord: hour\nlocation: hourly\n' > survey
+for i in $(seq 120); do
+  ln -s hour "hour$i"
+  echo "record: hour$i" >> survey
+done
+
+STET_MEMORY=50M "$PROGRAM" --bin-width 0.1 --survey survey > out
+test "$(tail -n 2 out | awk '{ printf "%s %s %s, ", $1, $2, $4 }')" = '1 once 1, 1 hourly 120, '
+
 # This gauge dies after an hour of eight.
 { cat noise; yes 200 | head -n 2520000; } | record 2880000 > frozen
 

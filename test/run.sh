@@ -45,3 +45,13 @@ test "$(grep -c '^   1  ' out)" = 5
 mv out once
 expect_exit 0 "$PROGRAM" "$@" "$@"
 diff once out
+
+# The program's limits let it read whatever a survey names, even outside the survey's folder.
+ln -s ../swing folder/link
+printf 'location: deck\n' > folder/survey
+printf 'record: %s\n' ../swing ./../swing "$PWD/swing" link "../$3" >> folder/survey
+expect_exit 0 "$PROGRAM" --survey folder/survey
+expect_text out 'Damage: 2.500e-06 in 0.002778 h'
+
+expect_exit 2 "$PROGRAM" --survey folder
+expect_exit 3 sh -c '"$PROGRAM" --survey folder/survey > /dev/full'
