@@ -2,7 +2,7 @@
 import io
 import ./gauge { Estimate, Gauge, Reason }
 import ./pooling { Charge }
-import ./record { BadRecord, BadSkips, Piece }
+import ./record { BadRecord, BadSkips, Piece, Record }
 import ./skips { Skips }
 import ./stillness { Stretch }
 import ./survey { Entry, Plan }
@@ -75,8 +75,45 @@ fn reason_in_record(reason: Reason, piece: Piece, skips: Skips) -> Reason {
 
 data SoundRecord { curve: Text, charges: List<Charge> }
 
-// It fails with the record's Reason. Every piece goes in the tally, even after one has failed.
+// Whether the piece was assessed by itself, and this is what it came to.
+spec fn is_charge_for(charge: Charge, recorded: Record, width: BinWidth) -> Bool {
+  charge.sample_count == recorded.samples.size
+    and charge.sample_rate == recorded.sample_rate
+    and any gauge.assess(_, given, used_width) returned found {
+      given == recorded
+        and used_width == width
+        and found.verdict is :assessed(estimate)
+        and estimate.damage == charge.damage
+    }
+}
+
+// It fails with the record's Reason.
 fn examine_record(entry: Entry, skips: Skips, width: BinWidth, edit tally: Tally) -> SoundRecord {
+  claim before record.load_pieces(from, used) { entry.path == from and identical(used, skips) }
+
+  // **It fails just when the record can't be cut into pieces, or one of them fails.**
+  claim succeeds
+    == (record.load_pieces returned _
+      and every gauge.assess returned found { found.verdict is :assessed(_) })
+
+  // **Each piece is charged once, as a record of just those samples.**
+  claim if succeeds {
+    any record.load_pieces returned pieces {
+      result.curve == pieces[0].recorded.curve
+        and result.charges.size == pieces.size
+        and every i, piece in pieces { is_charge_for(result.charges[i], piece.recorded, width) }
+    }
+  }
+
+  // Every piece is assessed and goes in the tally, even after one has failed.
+  claim entry.path is none
+    or record.load_pieces failed
+    or any record.load_pieces returned pieces { gauge.assess.calls.size == pieces.size }
+  claim Tally.add.calls.size == gauge.assess.calls.size
+  claim before Tally.add(_, rows, name) {
+    name == entry.name and last gauge.assess returned found and found.rows == rows
+  }
+
   path = entry.path else fail Reason.unreadable(io.Error { path: entry.name, reason: :invalid })
   pieces = record.load_pieces(path, skips) catch e {
     fail match e {
@@ -87,7 +124,15 @@ fn examine_record(entry: Entry, skips: Skips, width: BinWidth, edit tally: Tally
   }
 
   var charges = List<Charge>(), first_reason: Reason? = none
-  for piece in pieces {
+  for at, piece in pieces {
+    invariant gauge.assess.calls.size == at
+    invariant (first_reason is none)
+      == every gauge.assess returned found { found.verdict is :assessed(_) }
+    invariant if first_reason is none {
+      charges.size == at
+        and every i in 0..at { is_charge_for(charges[i], pieces[i].recorded, width) }
+    }
+
     recorded = piece.recorded
     assessed = gauge.assess(entry.name, recorded, width)
     tally.add(assessed.rows, entry.name)
@@ -107,11 +152,60 @@ fn examine_record(entry: Entry, skips: Skips, width: BinWidth, edit tally: Tally
   SoundRecord { curve: pieces[0].recorded.curve, charges }
 }
 
+spec fn charges_so_far() -> [Charge] {
+  examine_record.calls.flat_map(call => if call.result is some(sound) { sound.charges } else { [] })
+}
+
+spec fn curves_differ() -> Bool {
+  any examine_record returned one {
+    any examine_record returned other { one.curve != other.curve }
+  }
+}
+
 // Only one record's samples are in memory at a time.
 pub fn examine(plan: Plan, width: BinWidth) -> Location {
+  claim result.name == plan.name
+
+  // Each record is examined once, in order, with its own skips.
+  claim examine_record.calls.size == plan.entries.size
+  claim before examine_record(entry, skips, used_width, _) {
+    plan.entries.get(examine_record.calls.size) is some(next)
+      and identical(entry, next)
+      and skips.cover(entry.skips)
+      and used_width == width
+  }
+
+  // **A location with a failing record is never ranked,** and one that is has all its pieces' sums.
+  claim if result.verdict is :assessed(estimate) {
+    not plan.entries.is_empty()
+      and examine_record never failed
+      and (every examine_record returned sound { sound.curve == estimate.curve })
+      and pooling.is_pool_of(estimate, charges_so_far())
+  }
+
+  // Nothing else leaves it unassessed.
+  claim result.verdict is :assessed(_)
+    or plan.entries.is_empty()
+    or examine_record failed
+    or curves_differ()
+
   var skipped = List<Skipped>(), tally = Tally(), failures = List<Failure>()
   var curve: Text? = none, charges = List<Charge>()
-  for entry in plan.entries {
+  for at, entry in plan.entries {
+    invariant examine_record.calls.size == at
+    invariant if curve is some(first) {
+      any examine_record returned sound { sound.curve == first }
+    }
+
+    invariant if failures.is_empty() {
+      examine_record never failed
+        and (curve is none) == (at == 0)
+        and charges == charges_so_far()
+        and every examine_record returned sound { curve == sound.curve }
+    } else {
+      examine_record failed or curves_differ()
+    }
+
     skips = Skips(entry.skips)
     skipped.push(Skipped { record_name: entry.name, skips })
     sound = examine_record(entry, skips, width, edit tally) catch reason {

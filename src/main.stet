@@ -81,14 +81,36 @@ spec fn are_of_files(locations: [Location], files: [cli.File], width: BinWidth) 
   }
 }
 
+fn examine_files(files: [cli.File], width: BinWidth) -> List<Location> {
+  claim are_of_files(result, files, width)
+
+  examine_all(files, width).map(examined => location.of_gauge(examined))
+}
+
 fn load_survey() -> List<Plan> {
   // A second --survey would otherwise take the first's place, and lose its locations.
   _ = cli.read<Options>("rainflow", reject_repeats: true)
 
   settings.load(() => {
-    file = cli.given<Options>().survey else panic("main has seen --survey")
+    options = cli.given<Options>() catch _ { panic("the command line has just been read") }
+    file = options.survey else panic("main has seen --survey")
     survey.load(file.path())
   })
+}
+
+// Whether there's one location for each in the survey, in its order.
+spec fn are_of_plans(locations: [Location], plans: [Plan], width: BinWidth) -> Bool {
+  locations.size == plans.size and every i, plan in plans {
+    any location.examine(given, used_width) returned found {
+      identical(given, plan) and used_width == width and identical(found, locations[i])
+    }
+  }
+}
+
+fn examine_survey(plans: [Plan], width: BinWidth) -> List<Location> {
+  claim are_of_plans(result, plans, width)
+
+  plans.map(plan => location.examine(plan, width))
 }
 
 // **The old module is only called where its crash is caught.**
@@ -98,11 +120,16 @@ fn main() -> u8 {
   // **Every name reaches the report as one location,** and that's all that's printed. **The exit
   // code is 0 just when all were assessed.**
   claim cli.read<Options> failed
+    or (load_survey failed and result == 2 and io.write_stdout never called)
     or (io.write_stdout failed and result == 3)
     or any cli.read<Options> returned options {
       any report.whole(locations, width) returned text {
         width == options.bin_width.units * 100
-          and are_of_files(locations, options.records, width)
+          and (if options.survey is none {
+            are_of_files(locations, options.records, width)
+          } else {
+            any load_survey returned plans { are_of_plans(locations, plans, width) }
+          })
           and io.printed() == text.bytes
           and result
             == if locations.any(examined => examined.verdict is :unassessed(_)) { 1 } else { 0 }
@@ -122,9 +149,9 @@ fn main() -> u8 {
       }
     }
 
-    plans.map(plan => location.examine(plan, width))
+    examine_survey(plans, width)
   } else {
-    examine_all(options.records, width).map(examined => location.of_gauge(examined))
+    examine_files(options.records, width)
   }
 
   io.write_stdout(report.whole(locations, width)) catch e {

@@ -59,6 +59,10 @@ fn Parser.refusal(self, problem: Problem) -> BadRecord {
   BadRecord { line_number: @line_number, problem }
 }
 
+spec fn Parser.kept(self) -> [Stress] {
+  @pieces.flat_map(piece => piece.recorded.samples) + @samples
+}
+
 fn Parser.end_piece(edit self) {
   if @samples.is_empty() { return }
   sample_rate = @sample_rate else panic("the sample rate comes before the samples")
@@ -70,6 +74,11 @@ fn Parser.end_piece(edit self) {
 }
 
 fn Parser.add_sample(edit self, line: [u8]) {
+  // **A skipped sample is never refused, and nothing of it is kept.**
+  claim if (old @skips).has(old @sample_count + 1) {
+    succeeds and @samples.is_empty() and @kept() == (old self).kept()
+  }
+
   sample_number = @sample_count + 1
   if @skips.has(sample_number) {
     @end_piece()

@@ -6,7 +6,7 @@ pub data Skip { first: Integer, last: Integer } where first.sign() > 0, first.co
 
 spec fn Skip.covers(self, sample: Int) -> Bool { @first.value() <= sample <= @last.value() }
 
-pub spec fn any_covers(skips: [Skip], sample: Int) -> Bool {
+spec fn any_covers(skips: [Skip], sample: Int) -> Bool {
   any skip in skips { skip.covers(sample) }
 }
 
@@ -20,11 +20,14 @@ spec fn are_apart(skips: [Skip]) -> Bool {
 pub type Skips { pub readonly merged: List<Skip> }
   claim are_apart(@merged)
 
+// Whether they leave out just the samples that the given ones do.
+pub spec fn Skips.cover(self, given: [Skip]) -> Bool {
+  every sample: Int { any_covers(@merged, sample) == any_covers(given, sample) }
+}
+
 pub fn Skips.new(given: [Skip]) -> Skips {
   // **Merging skips no other samples, and no fewer.**
-  claim every sample: Int {
-    any_covers(result.merged, sample) == any_covers(given, sample)
-  }
+  claim result.cover(given)
 
   var in_order = copy given
   in_order.sort_with((a, b) => a.first.compare(b.first) < 0)
