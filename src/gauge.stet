@@ -249,6 +249,8 @@ pub proof fn repeating_gains_nothing(
     short_estimate.per_hour, short_estimate.damage, short.samples.size, long_estimate.per_hour,
     long_estimate.damage, long.samples.size, short.sample_rate,
   )
+
+  // Nor does it lose anything, so the two are equal.
   damage.length_gains_nothing(
     long_estimate.per_hour, long_estimate.damage, long.samples.size, short_estimate.per_hour,
     short_estimate.damage, short.samples.size, short.sample_rate,

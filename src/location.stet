@@ -193,9 +193,6 @@ pub fn examine(plan: Plan, width: BinWidth) -> Location {
   var curve: Text? = none, charges = List<Charge>()
   for at, entry in plan.entries {
     invariant examine_record.calls.size == at
-    invariant if curve is some(first) {
-      any examine_record returned sound { sound.curve == first }
-    }
 
     invariant if failures.is_empty() {
       examine_record never failed

@@ -65,7 +65,6 @@ fn length_of(charges: [Charge]) -> Length {
 
   var length = Length { ticks: Integer.from_int(0), rate: Integer.from_int(1) }
   for at, charge in charges {
-    invariant length.rate.value() > 0
     invariant length.ticks.value() * joint_rate(charges[..at])
       == joint_count(charges[..at]) * length.rate.value()
 

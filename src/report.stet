@@ -163,11 +163,7 @@ fn unassessed_lines(name: Str, failures: [Failure]) -> Text {
   claim every failure in failures { result.contains(unassessed_line(name, failure)) }
 
   var lines = ""
-  for at, failure in failures {
-    invariant every done in failures[..at] { lines.contains(unassessed_line(name, done)) }
-
-    lines.add(unassessed_line(name, failure))
-  }
+  for failure in failures { lines.add(unassessed_line(name, failure)) }
 
   lines
 }

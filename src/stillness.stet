@@ -87,6 +87,7 @@ fn first_close_run(samples: [Stress], length: Size) -> Size? {
 
   var block = 0
   while block + length <= samples.size {
+    // No run begins in an earlier block.
     invariant every start in 0..block { not stays_close(samples, start, start + length) }
 
     block_end = block + length
