@@ -1,7 +1,9 @@
 # Notes
 
 ## Open questions about the spec
-None.
+- Should the short report show the bins in which the counters differ? `--worst` was asked to leave
+  out the histograms, but rule 2 says that I'm shown every such bin. Rule 2 is kept: those bins, and
+  no others, come first, under their location's name. If the counters agree, no bin is printed.
 
 ## Rules that must always hold
 1. The old and new counters agree in every bin, in full cycles and in half cycles.
@@ -20,6 +22,9 @@ None.
 9. What a skipped sample holds never changes the report.
 10. A location with a failing record is never ranked.
 11. The same traffic scores exactly the same in one record as repeated in several.
+12. A location in the short table has the same rank and figures as in the full report.
+13. Locations that share a rank are all in the short table, or none of them is.
+14. Asking for the short report never changes the exit code of a run.
 
 ## Other rules
 - On the command line, each file is one location, even a file that can't be opened.
@@ -52,3 +57,6 @@ None.
   that it's a sample, so they can't all be spaces.
 - Skipped samples count toward the two that a record needs.
 - A location's curve is that of its first record that doesn't fail.
+- The short report lists the unassessed locations above its table, as the full one does, for rules
+  5 and 6. They don't count toward N, and are never called lower priority.
+- A name with `, ` in it isn't quoted for that, so after `Lower priority:` it can read as two.
