@@ -244,3 +244,17 @@ pub fn whole(locations: [Location], width: BinWidth) -> Text {
   for examined in locations { text.add("{section(examined, width)}\n") }
   text + unassessed_list(locations) + ranking_table(ranking.rank(locations))
 }
+
+fn lower_priority(places: [Place]) -> Text {
+  if places.is_empty() { return "" }
+  "\nLower priority: {name_list(places.map(place => copy place.name))}\n"
+}
+
+// The top of the ranking, down to `last_rank`, and then only the names of the rest. The unassessed
+// locations are listed as in the whole report, since any of them may be the worst.
+pub fn short(locations: [Location], last_rank: Int) -> Text {
+  places = ranking.rank(locations)
+  top = places.filter(place => place.rank <= last_rank)
+  rest = places.filter(place => place.rank > last_rank)
+  unassessed_list(locations) + ranking_table(top) + lower_priority(rest)
+}

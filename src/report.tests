@@ -1,4 +1,5 @@
 import system
+import ./damage { Damage }
 import ./gauge { Gauge }
 import ./histogram { Bin, Row }
 
@@ -42,4 +43,34 @@ test "a name isn't taken for another that's printed with its spelling" (name: Li
 test "an ordinary name is printed as it's given" {
   name = each("records/deck.txt", "north pier (2)", `records\deck.txt`, "Опора 1", "橋")
   expect lines_naming(name).all(line => line.contains(" {name}"))
+}
+
+fn assessed(name: Str, per_hour: Damage) -> Location {
+  estimate = Estimate { curve: "plate", hours: 1.0, damage: per_hour, per_hour }
+  location.of_gauge(Gauge { name, rows: [], verdict: :assessed(estimate) })
+}
+
+fn dead(name: Str) -> Location {
+  location.of_gauge(Gauge { name, rows: [], verdict: :unassessed(:never_changes) })
+}
+
+test "the short report lists an unassessed location first, and never as lower priority" {
+  output = short([assessed("deck", 0), dead("pier"), assessed("hanger", 1)], 1)
+  expect output.starts_with("""
+    UNASSESSED, and not known to be healthy
+      pier: the stress never changes, so the gauge may be dead
+
+    Locations by damage per hour, worst first
+    """)
+  expect output.contains("\n   1  hanger ") and output.ends_with("\n\nLower priority: deck\n")
+}
+
+test "the short report says when no location could be ranked" {
+  expect short([dead("pier")], 1) == """
+    UNASSESSED, and not known to be healthy
+      pier: the stress never changes, so the gauge may be dead
+
+    No location could be ranked.
+
+    """
 }
