@@ -84,22 +84,22 @@ spec fn is_line_for(cells: [Text], line: Line) -> Bool {
       == if line.differs_in.is_empty() { "" } else { "DIFFERENT in {name_list(line.differs_in)}" }
 }
 
-// Whether the text has a table with each of the location's lines, below its headings.
-spec fn shows_rows(text: [u8], examined: Location) -> Bool {
+// Whether the text has a table with each of the lines, below its headings.
+spec fn shows_rows(text: [u8], lines: [Line]) -> Bool {
   any unicode.format_table(cells, _) returned table_text {
     text.contains(table_text)
-      and cells.size == examined.lines.size + 1
-      and every i, line in examined.lines { is_line_for(cells[i + 1], line) }
+      and cells.size == lines.size + 1
+      and every i, line in lines { is_line_for(cells[i + 1], line) }
   }
 }
 
-fn histogram_table(examined: Location, width: BinWidth) -> Text {
-  claim shows_rows(result, examined)
+fn histogram_table(lines: [Line], width: BinWidth) -> Text {
+  claim shows_rows(result, lines)
 
   var cells: List<List<Text>> = [
     ["From MPa", "Below", "Old full", "New full", "Old half", "New half"],
   ]
-  for line in examined.lines {
+  for line in lines {
     row = line.row
     low = row.index * width
     cells.push([
@@ -116,10 +116,28 @@ fn histogram_table(examined: Location, width: BinWidth) -> Text {
   unicode.format_table(cells, List.filled(6, unicode.Align.right))
 }
 
-fn heading(examined: Location) -> Text {
-  :survey(records) = examined.source else return "Gauge {label(examined.name)}\n"
+// The table, and a line that says whether the counters agree in it.
+fn comparison(lines: [Line], width: BinWidth) -> Text {
+  claim shows_rows(result, lines)
 
-  var text = "Location {label(examined.name)}\n"
+  differences = lines.count(line => not line.differs_in.is_empty())
+  histogram_table(lines, width)
+    + if differences == 0 {
+      "The counters agree in every bin.\n"
+    } else {
+      "The counters differ in {differences.with_noun("bin", "bins")}.\n"
+    }
+}
+
+fn title(examined: Location) -> Text {
+  kind = if examined.source is :survey(_) { "Location" } else { "Gauge" }
+  "{kind} {label(examined.name)}\n"
+}
+
+fn heading(examined: Location) -> Text {
+  :survey(records) = examined.source else return title(examined)
+
+  var text = title(examined)
   for skipped in records {
     for skip in skipped.skips.merged {
       text.add("Skipped: {label(skipped.record_name)}, samples {skip.first} to {skip.last}\n")
@@ -130,20 +148,10 @@ fn heading(examined: Location) -> Text {
 }
 
 fn section(examined: Location, width: BinWidth) -> Text {
-  claim examined.lines.is_empty() or shows_rows(result, examined)
+  claim examined.lines.is_empty() or shows_rows(result, examined.lines)
 
   var text = heading(examined)
-  if not examined.lines.is_empty() {
-    text.add(histogram_table(examined, width))
-    differences = examined.lines.count(line => not line.differs_in.is_empty())
-    text.add(
-      if differences == 0 {
-        "The counters agree in every bin.\n"
-      } else {
-        "The counters differ in {differences.with_noun("bin", "bins")}.\n"
-      }
-    )
-  }
+  if not examined.lines.is_empty() { text.add(comparison(examined.lines, width)) }
 
   text.add(match examined.verdict {
     :assessed(estimate) => "Damage: {lives(estimate.damage)} in {hours(estimate)} h\n"
@@ -227,7 +235,9 @@ fn ranking_table(places: [Place]) -> Text {
 // The unassessed locations go above the ranking, since its foot is where the healthy ones are.
 pub fn whole(locations: [Location], width: BinWidth) -> Text {
   // **Every bin of every location is shown.**
-  claim every examined in locations { examined.lines.is_empty() or shows_rows(result, examined) }
+  claim every examined in locations {
+    examined.lines.is_empty() or shows_rows(result, examined.lines)
+  }
 
   // **Every location is there, as unassessed or in the ranking.**
   claim every examined in locations {
@@ -245,16 +255,27 @@ pub fn whole(locations: [Location], width: BinWidth) -> Text {
   text + unassessed_list(locations) + ranking_table(ranking.rank(locations))
 }
 
+// A section with only the bins in which the counters differ, or nothing if they agree.
+fn disagreement(examined: Location, width: BinWidth) -> Text {
+  differing = examined.lines.filter(line => not line.differs_in.is_empty())
+  if differing.is_empty() { return "" }
+  "{title(examined)}{comparison(differing, width)}\n"
+}
+
 fn lower_priority(places: [Place]) -> Text {
   if places.is_empty() { return "" }
   "\nLower priority: {name_list(places.map(place => copy place.name))}\n"
 }
 
 // The top of the ranking, down to `last_rank`, and then only the names of the rest. The unassessed
-// locations are listed as in the whole report, since any of them may be the worst.
-pub fn short(locations: [Location], last_rank: Int) -> Text {
+// locations are listed as in the whole report, since any of them may be the worst, and no
+// report hides a bin in which the counters differ.
+pub fn short(locations: [Location], width: BinWidth, last_rank: Int) -> Text {
+  var text = ""
+  for examined in locations { text.add(disagreement(examined, width)) }
+
   places = ranking.rank(locations)
   top = places.filter(place => place.rank <= last_rank)
   rest = places.filter(place => place.rank > last_rank)
-  unassessed_list(locations) + ranking_table(top) + lower_priority(rest)
+  text + unassessed_list(locations) + ranking_table(top) + lower_priority(rest)
 }
