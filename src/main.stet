@@ -1,5 +1,5 @@
-// rainflow [--bin-width MPA] RECORD...
-// rainflow [--bin-width MPA] --survey FILE
+// rainflow [--bin-width MPA] [--worst N] RECORD...
+// rainflow [--bin-width MPA] [--worst N] --survey FILE
 import cli
 import io
 import settings
@@ -12,6 +12,7 @@ import ./units { BinWidth, kpa_per_mpa }
 
 type Tenths = Decimal(1)
 type BinMpa = Tenths where 0.1 <= it <= 1000, "must be from 0.1 to 1000"
+type LastRank = Int where 1 <= it <= 1000, "must be from 1 to 1000"
 
 // Counts the stress cycles in each gauge's record, with the old counter and the new one, and ranks
 // the gauges' locations by damage per hour.
@@ -19,13 +20,17 @@ data Options {
   records: List<cli.File>,  // a file for each gauge location
   survey: cli.File?,        // a list of each location's records, in place of RECORD
   bin_width: BinMpa = 5,    // the width of the histograms' bins
+  worst: LastRank?,         // print a short report, of the locations ranked 1 to N
 }
   where records.size > 0 or survey is not none,
     "too few arguments for RECORD...: expected at least 1",
     records.size == 0 or survey is none, "give records or --survey, but not both"
 
 Options is cli.Cli {
-  records as "RECORD", survey as "--survey FILE", bin_width as "--bin-width MPA"
+  records as "RECORD",
+  survey as "--survey FILE",
+  bin_width as "--bin-width MPA",
+  worst as "--worst N"
 }
 
 spec fn first_mention(files: [cli.File], name: Str) -> Int {
@@ -113,18 +118,45 @@ fn examine_survey(plans: [Plan], width: BinWidth) -> List<Location> {
   plans.map(plan => location.examine(plan, width))
 }
 
+// Whether the text is the report that was asked for, of these locations.
+spec fn is_report_of(text: Str, locations: [Location], width: BinWidth, worst: LastRank?) -> Bool {
+  if worst is some(last_rank) {
+    any report.short(given, used_width, used_rank) returned short {
+      identical(given, locations)
+        and used_width == width
+        and used_rank == last_rank
+        and short == text
+    }
+  } else {
+    any report.whole(given, used_width) returned whole {
+      identical(given, locations) and used_width == width and whole == text
+    }
+  }
+}
+
+fn report_on(locations: [Location], width: BinWidth, worst: LastRank?) -> Text {
+  claim is_report_of(result, locations, width, worst)
+
+  if worst is some(last_rank) {
+    report.short(locations, width, last_rank)
+  } else {
+    report.whole(locations, width)
+  }
+}
+
 // **The old module is only called where its crash is caught.**
 claim never uses Legacy except [legacy.rainflow, legacy.damage_per_cycle]
 
 fn main() -> u8 {
   // **Every name reaches the report as one location,** and that's all that's printed. **The exit
-  // code is 0 just when all were assessed.**
+  // code is 0 just when all were assessed,** whichever report is asked for.
   claim cli.read<Options> failed
     or (load_survey failed and result == 2 and io.write_stdout never called)
     or (io.write_stdout failed and result == 3)
     or any cli.read<Options> returned options {
-      any report.whole(locations, width) returned text {
+      any report_on(locations, width, worst) returned text {
         width == options.bin_width.units * 100
+          and worst == options.worst
           and (if options.survey is none {
             are_of_files(locations, options.records, width)
           } else {
@@ -154,7 +186,7 @@ fn main() -> u8 {
     examine_files(options.records, width)
   }
 
-  io.write_stdout(report.whole(locations, width)) catch e {
+  io.write_stdout(report_on(locations, width, options.worst)) catch e {
     return io.report(3, "rainflow: the report is incomplete: {e}")
   }
 

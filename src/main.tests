@@ -1048,3 +1048,148 @@ test "what a skipped sample holds never changes the report" with scenarios {
     expect run_command("--survey survey") == expected
   })
 }
+
+test "--worst gives the top of the ranking, in columns that only fit its own rows" with scenarios {
+  with_tool(() => {
+    write_file("deck.txt", record_of("0 10", curve: "plate"))
+    write_file("girder.txt", record_of("0 100 0 100 0 100"))
+    write_file("east-abutment.txt", record_of("0 40", curve: "coverplate"))
+    write_file("hanger.txt", record_of("0 200"))
+    expect run_command("--worst 2 deck.txt girder.txt east-abutment.txt hanger.txt")
+      == CommandResult {
+        stdout: """
+          Locations by damage per hour, worst first
+          Rank  Location    Curve       Hours     Damage   Per hour
+             1  hanger.txt  bolted  0.0005556  4.000e-06  7.200e-03
+             2  girder.txt  bolted   0.001667  1.500e-06  9.000e-04
+
+          Lower priority: east-abutment.txt, deck.txt
+
+          """,
+      }
+  })
+}
+
+test "a tie can give the short table more than N rows" with scenarios {
+  with_tool(() => {
+    write_file("d.txt", record_of("0 80"))
+    write_file("c.txt", record_of("0 100 0 100"))
+    write_file("b.txt", record_of("0 100"))
+    write_file("a.txt", record_of("0 200"))
+    expect run_command("--worst 2 d.txt c.txt b.txt a.txt") == CommandResult {
+      stdout: """
+        Locations by damage per hour, worst first
+        Rank  Location  Curve       Hours     Damage   Per hour
+           1  a.txt     bolted  0.0005556  4.000e-06  7.200e-03
+           2  c.txt     bolted   0.001111  1.000e-06  9.000e-04
+           2  b.txt     bolted  0.0005556  5.000e-07  9.000e-04
+
+        Lower priority: d.txt
+
+        """,
+    }
+  })
+}
+
+test "a tie below the short table stays in the order first given" with scenarios {
+  with_tool(() => {
+    write_file("a.txt", record_of("0 200"))
+    write_file("b.txt", record_of("0 200"))
+    write_file("d.txt", record_of("0 100"))
+    write_file("c.txt", record_of("50 150"))
+    expect run_command("--worst 2 a.txt d.txt b.txt c.txt d.txt") == CommandResult {
+      stdout: """
+        Locations by damage per hour, worst first
+        Rank  Location  Curve       Hours     Damage   Per hour
+           1  a.txt     bolted  0.0005556  4.000e-06  7.200e-03
+           1  b.txt     bolted  0.0005556  4.000e-06  7.200e-03
+
+        Lower priority: d.txt, c.txt
+
+        """,
+    }
+  })
+}
+
+test "N may be more than there are locations, and then none is lower priority" with scenarios {
+  with_tool(() => {
+    write_file("deck.txt", record_of("0 10", curve: "plate"))
+    write_file("hanger.txt", record_of("0 200"))
+    expect run_command("--bin-width 50 --worst 1000 deck.txt hanger.txt") == CommandResult {
+      stdout: """
+        Locations by damage per hour, worst first
+        Rank  Location    Curve       Hours     Damage   Per hour
+           1  hanger.txt  bolted  0.0005556  4.000e-06  7.200e-03
+           2  deck.txt    plate   0.0005556  0.000e+00  0.000e+00
+
+        """,
+    }
+  })
+}
+
+test "a survey's short report leaves out its skips, and quotes names as usual" with scenarios {
+  with_tool(() => {
+    write_file(
+      "bridge/survey.txt",
+      """
+        location: pier\tB
+        record: p.txt
+        location: north girder
+        record: may.txt
+        record: june.txt
+        skip: 3 to 3
+        location: hanger
+        record: h.txt
+
+        """,
+    )
+    write_file("bridge/p.txt", record_of("0 80"))
+    write_file("bridge/may.txt", record_of("0 200"))
+    write_file("bridge/june.txt", record_of("0 100 NaN 0 100"))
+    write_file("bridge/h.txt", record_of("0 100"))
+    expect run_command("--worst 1 --survey bridge/survey.txt") == CommandResult {
+      stdout: """
+        Locations by damage per hour, worst first
+        Rank  Location      Curve      Hours     Damage   Per hour
+           1  north girder  bolted  0.001667  5.000e-06  3.000e-03
+
+        Lower priority: hanger, "pier\\x09B"
+
+        """,
+    }
+  })
+}
+
+test "N has to be a whole number from 1 to 1000" with scenarios {
+  worst = each("0", "1001", "-1", "1.5", "2.0", "1e2", "two", "''", "", "9".repeat(30))
+  with_tool(() => {
+    write_file("survey", "location: deck\nrecord: swing\n")
+    result = run_command("--worst {worst} {each("swing", "--survey survey")}")
+    expect result.exit_code == 2 and result.stdout == "" and result.stderr.contains("--worst")
+  })
+}
+
+test "a survey's short report shows each bin that differs, even if the sums agree" with scenarios {
+  with_tool(() => {
+    write_file("survey", "location: deck\nrecord: cut\nskip: 3 to 3\nrecord: swing\nrecord: high\n")
+    write_file("cut", record_of("0 100 NaN 0 100"))
+    write_file("high", record_of("0 300"))
+    for half in [1, 2, 0] { Legacy.rainflow.answer_next([Bin { half }]) }
+    expect run_command("--worst 1 --survey survey --bin-width 200") == CommandResult {
+      exit_code: 1,
+      stdout: """
+        Location deck
+        From MPa  Below  Old full  New full  Old half  New half
+               0    200         0         0         3         3  DIFFERENT in cut, swing
+        The counters differ in 1 bin.
+
+        UNASSESSED, and not known to be healthy
+          deck: cut: the old and new counters disagree
+          deck: swing: the old and new counters disagree
+
+        No location could be ranked.
+
+        """,
+    }
+  })
+}

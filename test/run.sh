@@ -33,6 +33,8 @@ done
 
 expect_exit 3 sh -c '"$PROGRAM" swing > /dev/full'
 expect_text err 'the report is incomplete'
+expect_exit 3 sh -c '"$PROGRAM" --worst 1 swing > /dev/full'
+expect_text err 'the report is incomplete'
 
 expect_exit 0 "$PROGRAM" --help
 expect_text out usage
