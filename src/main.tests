@@ -1193,3 +1193,43 @@ test "a survey's short report shows each bin that differs, even if the sums agre
     }
   })
 }
+
+// Few swings, so that locations tie. A swing of 0 is a dead gauge.
+type Swing = Int where 0 <= it <= 3
+type Swings = List<Swing> where 1 <= it.size <= 8
+type FewRanks = Int where 1 <= it <= 9
+
+// What's above a report's table, the words of each of the table's rows, and what's below it.
+fn split_at_table(output: Str) -> (Text, List<List<Text>>, Text?) {
+  (above, from_headings) = output.cut_text("Locations by damage per hour, worst first\n")
+  (table_text, below) = (from_headings else return (above, [], none)).cut_text("\n\n")
+  (above, table_text.lines()[1..].map(line => line.words().map(word => copy word)), below)
+}
+
+test "the short report is the full one's end, cut between two ranks" (
+  swings: Swings,
+  last_rank: FewRanks,
+) with scenarios {
+  with_tool(() => {
+    names = List.filled_by(swings.size, at => "at{at}")
+    for at, swing in swings {
+      write_file(names[at], record_of("0 {swing * 100} ".repeat(at + 1).trim()))
+    }
+
+    full = run_command(names.join(" "))
+    short = run_command("--worst {last_rank} {names.join(" ")}")
+    expect short.exit_code == full.exit_code and short.stderr == ""
+
+    (unassessed, rows, _) = split_at_table(summary(names.join(" ")))
+    (above, top, below) = split_at_table(short.stdout)
+    expect above == unassessed
+
+    // The table takes N rows, and then any that tie with the last of those.
+    var size = min(last_rank, rows.size)
+    while size < rows.size and rows[size][0] == rows[size - 1][0] { size += 1 }
+    expect top == rows[..size]
+
+    rest = rows[size..].map(row => copy row[1]).join(", ")
+    expect below == if size == rows.size { none } else { "Lower priority: {rest}\n" }
+  })
+}
