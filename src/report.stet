@@ -199,14 +199,22 @@ fn unassessed_list(locations: [Location]) -> Text {
   if lines.is_empty() { "" } else { "UNASSESSED, and not known to be healthy\n{lines}\n" }
 }
 
+spec fn is_row_for(cells: [Text], place: Place) -> Bool {
+  cells is [rank, name, curve, length, total, per_hour]
+    and rank == "{place.rank}"
+    and name == label(place.name)
+    and curve == place.estimate.curve
+    and length == hours(place.estimate)
+    and total == lives(place.estimate.damage)
+    and per_hour == lives(place.estimate.per_hour)
+}
+
 // Whether the text ends in a table, with a line for each place below its headings, in order.
 spec fn shows_places(text: [u8], places: [Place]) -> Bool {
   any unicode.format_table(cells, _) returned table_text {
-    text.ends_with(table_text) and cells.size == places.size + 1 and every i, place in places {
-      cells[i + 1].size == 6
-        and cells[i + 1][0] == "{place.rank}"
-        and cells[i + 1][1] == label(place.name)
-    }
+    text.ends_with(table_text)
+      and cells.size == places.size + 1
+      and every i, place in places { is_row_for(cells[i + 1], place) }
   }
 }
 
@@ -255,27 +263,78 @@ pub fn whole(locations: [Location], width: BinWidth) -> Text {
   text + unassessed_list(locations) + ranking_table(ranking.rank(locations))
 }
 
+spec fn differing_lines(examined: Location) -> [Line] {
+  examined.lines.filter(line => line.differs_in.size > 0)
+}
+
 // A section with only the bins in which the counters differ, or nothing if they agree.
 fn disagreement(examined: Location, width: BinWidth) -> Text {
+  claim differing_lines(examined).is_empty() or shows_rows(result, differing_lines(examined))
+
   differing = examined.lines.filter(line => not line.differs_in.is_empty())
   if differing.is_empty() { return "" }
   "{title(examined)}{comparison(differing, width)}\n"
 }
 
 fn lower_priority(places: [Place]) -> Text {
+  claim result.is_empty() == places.is_empty()
+  claim every place in places { result.contains(label(place.name)) }
+
   if places.is_empty() { return "" }
   "\nLower priority: {name_list(places.map(place => copy place.name))}\n"
+}
+
+// Whether the text ends in a table of the first places, down to `last_rank`, and then the rest.
+spec fn shows_top(text: [u8], places: [Place], last_rank: Int) -> Bool {
+  any ranking_table(top) returned table_text {
+    any lower_priority(rest) returned names {
+      text.ends_with(table_text + names)
+        and identical(top + rest, places)
+        and (every place in top { place.rank <= last_rank })
+        and (every place in rest { place.rank > last_rank })
+    }
+  }
 }
 
 // The top of the ranking, down to `last_rank`, and then only the names of the rest. The unassessed
 // locations are listed as in the whole report, since any of them may be the worst, and no
 // report hides a bin in which the counters differ.
 pub fn short(locations: [Location], width: BinWidth, last_rank: Int) -> Text {
+  // **Every bin in which the counters differ is shown.**
+  claim every examined in locations {
+    differing_lines(examined).is_empty() or shows_rows(result, differing_lines(examined))
+  }
+
+  // **Every location is there, as unassessed, in the table or as lower priority.**
+  claim every examined in locations {
+    if examined.verdict is :unassessed(failures) {
+      every failure in failures { result.contains(unassessed_line(examined.name, failure)) }
+    }
+  }
+
+  claim any ranking.rank(ranked) returned places {
+    identical(ranked, locations) and shows_top(result, places, last_rank)
+  }
+
+  // **No location is called lower priority unless all in the table are worse,** so no tie is split.
+  claim every ranking_table(top) returned _ {
+    every lower_priority(rest) returned _ {
+      every shown in top {
+        every left in rest { shown.estimate.per_hour > left.estimate.per_hour }
+      }
+    }
+  }
+
   var text = ""
-  for examined in locations { text.add(disagreement(examined, width)) }
+  for at, examined in locations {
+    invariant every done in locations[..at] {
+      differing_lines(done).is_empty() or shows_rows(text, differing_lines(done))
+    }
+
+    text.add(disagreement(examined, width))
+  }
 
   places = ranking.rank(locations)
-  top = places.filter(place => place.rank <= last_rank)
-  rest = places.filter(place => place.rank > last_rank)
-  text + unassessed_list(locations) + ranking_table(top) + lower_priority(rest)
+  cut = places.partition_point(place => place.rank <= last_rank)
+  text + unassessed_list(locations) + ranking_table(places[..cut]) + lower_priority(places[cut..])
 }
