@@ -245,6 +245,8 @@ pub proof fn repeating_gains_nothing(
     short.samples, times, short_estimate.damage, short_ranges, short_values, long_estimate.damage,
     long_ranges, long_values,
   )
+
+  // The longer record gains nothing.
   damage.length_gains_nothing(
     short_estimate.per_hour, short_estimate.damage, short.samples.size, long_estimate.per_hour,
     long_estimate.damage, long.samples.size, short.sample_rate,
