@@ -49,6 +49,7 @@
 - A piece lasts its number of samples divided by its sample rate.
 - Locations with exactly equal damage per hour share a rank, and stay in the order first given.
 - With a survey, no option may be given twice, since ignoring a survey would break rule 6.
+  Without one, only an option's last value is read.
 - A survey's `#` only begins a comment at the start of a line, so a name may have one.
 - A record's path may lead anywhere, by `..` or a link. If it can't be read, the reason gives the
   path that was tried, with the survey's folder in front.
