@@ -1233,3 +1233,52 @@ test "the short report is the full one's end, cut between two ranks" (
     expect below == if size == rows.size { none } else { "Lower priority: {rest}\n" }
   })
 }
+
+test "a commented-out record or location can't leave its lines to the one above" with scenarios {
+  (lines, message) = each(
+    ("  # record: june.txt\n\n    # a spike\n    skip: 4 to 4\nlocation: hanger", "line 6"),
+    ("##location: hanger\n  # record: old.txt", "line 5"),
+  )
+
+  with_tool(() => {
+    write_file("survey.txt", "location: girder\n  record: may.txt\n{lines}\n  record: h.txt\n")
+    write_file("may.txt", record_of("0 50 0 300 0 50 0"))
+    write_file("h.txt", record_of("0 100"))
+    result = run_command("--survey survey.txt")
+    expect result.exit_code == 2 and result.stdout == "" and result.stderr.contains(message)
+  })
+}
+
+test "a record or a location can be commented out along with its lines" with scenarios {
+  with_tool(() => {
+    write_file(
+      "survey.txt",
+      """
+        location: girder
+          record: may.txt
+          # record: june.txt
+            # skip: 4 to 4
+          record: july.txt
+            # this record: bad start
+            skip: 1 to 1
+        # location: pier
+        #   record: p.txt
+        location: hanger
+          record: h.txt
+
+        """,
+    )
+    write_file("may.txt", record_of("0 50 0 300 0 50 0"))
+    write_file("july.txt", record_of("NaN 0 100"))
+    write_file("h.txt", record_of("0 100"))
+    expect run_command("--worst 2 --survey survey.txt") == CommandResult {
+      stdout: """
+        Locations by damage per hour, worst first
+        Rank  Location  Curve       Hours     Damage   Per hour
+           1  girder    bolted     0.0025  1.406e-05  5.623e-03
+           2  hanger    bolted  0.0005556  5.000e-07  9.000e-04
+
+        """,
+    }
+  })
+}
