@@ -100,3 +100,48 @@ test "a path is relative to the survey's folder, unless it's absolute" {
   expect path_text("/survey.txt", "a.txt") == "/a.txt"
   expect path_text("bridge/survey.txt", "/logs/a.txt") == "/logs/a.txt"
 }
+
+type Kind = location | record | skip
+
+// Such a line belongs to the nearest one above it that's a level further out.
+fn Kind.depth(self) -> Int { Int(self) }
+
+table Mark | text: Str {
+  absent   | ""
+  indent   | " \t"
+  hash     | "#"
+  spaced   | "  # "
+  repeated | "## #\t"
+}
+
+// Writes a sound survey, and then comments out any of its lines.
+test "commenting out lines never gives the rest to another owner" (drawn: List<(Kind, Mark)>) {
+  var contents = "location: first\n", remaining = "location: first\n"
+  var are_owners_live: List<Bool> = [true], first_orphan: Int? = none
+  for at, (kind, mark) in drawn {
+    if kind.depth() > are_owners_live.size { continue }
+    line = "{kind.name}: {at + 1} to 9999\n"
+    contents.add(mark.text + line)
+
+    is_live = not mark.text.has('#')
+    are_owners_live.truncate(kind.depth())
+    if is_live {
+      remaining.add(line)
+      if are_owners_live.has(false) and first_orphan is none { first_orphan = contents.count("\n") }
+    }
+
+    are_owners_live.push(is_live)
+  }
+
+  found = outline(contents) catch e {
+    expect e is BadSurvey(bad) and bad.line_number == first_orphan
+    return
+  }
+
+  expect first_orphan is none and found == outline(remaining)
+}
+
+test "any other comment may come between a line and its owner" {
+  note = each("#", "# this record: wet", "# Record: b", "# location : b", "# skip: 3 to 4")
+  expect outline("location: a\n{note}\nrecord: r\n{note}\nskip: 1 to 2") == "a(r 1-2)"
+}
