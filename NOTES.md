@@ -25,6 +25,7 @@
 12. A location in the short table has the same rank and figures as in the full report.
 13. Locations that share a rank are all in the short table, or none of them is.
 14. Asking for the short report never changes the exit code of a run.
+15. A commented-out record or location never hands its skips or records to another.
 
 ## Other rules
 - On the command line, each file is one location, even a file that can't be opened.
@@ -51,6 +52,7 @@
 - With a survey, no option may be given twice, since ignoring a survey would break rule 6.
   Without one, only an option's last value is read.
 - A survey's `#` only begins a comment at the start of a line, so a name may have one.
+- The spaces around a line, or among a comment's leading `#`s, may be tabs too, but are only ASCII.
 - A record's path may lead anywhere, by `..` or a link. If it can't be read, the reason gives the
   path that was tried, with the survey's folder in front.
 - A skip's numbers are plain digits, of any size. They're printed without leading zeros.

@@ -16,6 +16,8 @@ pub table Problem   | message: LogLine {
   repeated_record   | "an earlier record has this name"
   stray_record      | "this record has no location above it"
   stray_skip        | "this skip has no record above it in its location"
+  cut_off_record    | "a commented-out location comes between this record and its location"
+  cut_off_skip      | "a commented-out record or location comes between this skip and its record"
   not_a_skip        | "expected `skip: A to B`, in whole numbers with 1 <= A <= B"
 }
 
@@ -27,7 +29,13 @@ type Parser {
   plans: List<Plan> = [],
   location_names: Set<Text> = Set(),
   record_names: Set<Text> = Set(),
+
+  // A commented-out location or record ends the one above it, as it would without its `#`.
+  has_location_ended: Bool = false,
+  has_record_ended: Bool = false,
 }
+
+const comment_marks = ascii_set_where(c => c == '#' or c.is_space())
 
 fn parse_number(word: [u8]) -> Integer? {
   (try Nat.parse_decimal(try word.utf8(), system.no_limit)).to_integer()
@@ -51,24 +59,36 @@ fn Parser.name_in(self, value: [u8]) -> Text {
   system.decode_file_name(value.trim())
 }
 
+fn Parser.add_comment(edit self, line: [u8]) {
+  text = line.trim_chars(comment_marks)
+  if text.starts_with("location:") { @has_location_ended = true }
+  if text.starts_with("location:") or text.starts_with("record:") { @has_record_ended = true }
+}
+
 fn Parser.add_line(edit self, raw_line: [u8], path_of: fn(Str) -> Path?) {
   @line_number += 1
   line = raw_line.trim()
-  if line.is_empty() or line.starts_with("#") { return }
+  if line.is_empty() { return }
 
-  if line.strip_prefix("location:") is some(value) {
+  if line.starts_with("#") {
+    @add_comment(line)
+  } else if line.strip_prefix("location:") is some(value) {
     name = @name_in(value)
     if not @location_names.add(name) { fail @refusal(:repeated_location) }
     @plans.push(Plan { name, entries: [] })
+    @has_location_ended = false
   } else if line.strip_prefix("record:") is some(value) {
     name = @name_in(value)
     if not @record_names.add(name) { fail @refusal(:repeated_record) }
     edit plan = @plans.last() else fail @refusal(:stray_record)
+    if @has_location_ended { fail @refusal(:cut_off_record) }
     plan.entries.push(Entry { name, path: path_of(name), skips: [] })
+    @has_record_ended = false
   } else if line.strip_prefix("skip:") is some(value) {
     skip = parse_skip(value) else fail @refusal(:not_a_skip)
     edit plan = @plans.last() else fail @refusal(:stray_skip)
     edit entry = plan.entries.last() else fail @refusal(:stray_skip)
+    if @has_record_ended { fail @refusal(:cut_off_skip) }
     entry.skips.push(skip)
   } else {
     fail @refusal(:unknown_line)

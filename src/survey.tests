@@ -44,6 +44,9 @@ test "the first line that's wrong is named" {
     ("record: r", 3, Problem.stray_record),
     ("skip: 1 to 2", 3, Problem.stray_skip),
     ("location: a\nrecord: r\nlocation: b\nskip: 1 to 2", 6, Problem.stray_skip),
+    ("location: a\n#location:\nrecord: r", 5, Problem.cut_off_record),
+    ("location: a\nrecord: r\n# record: s\nskip: 1 to 2", 6, Problem.cut_off_skip),
+    ("location: a\nrecord: r\n# location: b\nskip: 1 to 2", 6, Problem.cut_off_skip),
     ("location: a\nlocation: b\nlocation:a ", 5, Problem.repeated_location),
     ("location: a\nrecord: r\nrecord: r", 5, Problem.repeated_record),
     ("location: a\nrecord: r\nlocation: b\nrecord: r", 6, Problem.repeated_record),
