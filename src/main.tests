@@ -1282,3 +1282,53 @@ test "a record or a location can be commented out along with its lines" with sce
     }
   })
 }
+
+test "a spreadsheet's errors are samples that can be skipped, and other comments aren't"
+    with scenarios {
+  with_tool(() => {
+    write_file("survey.txt", "location: girder\nrecord: g.txt\nskip: 3 to 3\nskip: 7 to 12\n")
+    write_file(
+      "g.txt",
+      "#N/A\ncurve: bolted\nhertz: 1\n0\n100\n#N/A\n#truck\n# N/A\n#N/A above is a dropout\n\n"
+        + "200\n0\n90\n#DIV/0!\n#VALUE!\n#REF!\n#NAME?\n#NUM!\n#NULL!\nend: 12\n",
+    )
+    expect run_command("--survey survey.txt") == CommandResult {
+      stdout: """
+        Location girder
+        Skipped: g.txt, samples 3 to 3
+        Skipped: g.txt, samples 7 to 12
+        From MPa  Below  Old full  New full  Old half  New half
+              90     95         0         0         1         1
+             100    105         0         0         1         1
+             200    205         0         0         1         1
+        The counters agree in every bin.
+        Damage: 4.500e-06 in 0.001389 h
+
+        Locations by damage per hour, worst first
+        Rank  Location  Curve      Hours     Damage   Per hour
+           1  girder    bolted  0.001389  4.500e-06  3.240e-03
+
+        """,
+    }
+  })
+}
+
+test "a spreadsheet's error that isn't skipped leaves its location unassessed" with scenarios {
+  with_tool(() => {
+    write_file("survey.txt", "location: girder\nrecord: g.txt\nlocation: hanger\nrecord: h.txt\n")
+    write_file("g.txt", "curve: bolted\nhertz: 1\n0\n100\n#N/A\n200\n0\n90\nend: 5\n")
+    write_file("h.txt", record_of("0 100"))
+    expect run_command("--worst 1 --survey survey.txt") == CommandResult {
+      exit_code: 1,
+      stdout: """
+        UNASSESSED, and not known to be healthy
+          girder: g.txt: line 5 (sample 3): expected a stress from -10000 to 10000 MPa
+
+        Locations by damage per hour, worst first
+        Rank  Location  Curve       Hours     Damage   Per hour
+           1  hanger    bolted  0.0005556  5.000e-07  9.000e-04
+
+        """,
+    }
+  })
+}
