@@ -207,3 +207,57 @@ test "damage takes little memory, wherever it begins and whatever fills it" (cut
 
   panic("a record with no end was accepted")
 }
+
+const error_cells: List<Text> = ["#N/A", "#DIV/0!", "#VALUE!", "#REF!", "#NAME?", "#NUM!", "#NULL!"]
+
+// All that the report is told of a record.
+type Outcome = pieces(List<Piece>) | bad_record(BadRecord) | bad_skips(BadSkips) | unreadable(Text)
+
+fn outcome(contents: Str, pairs: [(Int, Int)]) -> Outcome {
+  Fs.write_file("record", contents)
+  :pieces(load_pieces("record", skips_of(pairs)) catch e {
+    return match e {
+      BadRecord(bad) => :bad_record(bad)
+      BadSkips(bad) => :bad_skips(bad)
+      io.Error(error) => :unreadable("{error}")
+    }
+  })
+}
+
+type ErrorCell = Int where 0 <= it < error_cells.size
+data Cell { error: ErrorCell?, is_padded: Bool, is_skipped: Bool }
+type Column = List<Cell> where it.size <= 8
+
+test "a spreadsheet's error reads as NaN does, wherever it is and whatever is skipped" (
+  column: Column,
+) {
+  var exported = "", with_nans = "", pairs = List<(Int, Int)>()
+  for at, cell in column {
+    (sample, same) = if cell.error is some(error) {
+      (copy error_cells[error], "NaN")
+    } else {
+      ("{at}", "{at}")
+    }
+
+    exported.add(if cell.is_padded { " \t{sample} \r\n" } else { "{sample}\n" })
+    with_nans.add("{same}\n")
+    if cell.is_skipped { pairs.push((at + 1, at + 1)) }
+  }
+
+  expect outcome("curve: plate\nhertz: 1\n{exported}end: {column.size}", pairs)
+    == outcome("curve: plate\nhertz: 1\n{with_nans}end: {column.size}", pairs)
+}
+
+test "a spreadsheet's error is a comment outside the samples, or with anything added" {
+  cell = error_cells[each(0..error_cells.size)]
+  near_misses = "{cell} here\n#{cell}\n# {cell[1..]}\n{cell.lower_ascii()}\n{cell[..cell.size - 1]}"
+  expect parse("{cell}\ncurve: plate\n{cell}\nhertz: 1\n0\n{near_misses}\n1\nend: 2\n{cell}")
+    == parse(record_of("0 1"))
+}
+
+test "a skipped spreadsheet's error may run past the longest line, but only by spaces" {
+  contents = record_of("1 ? 2").replace("?", "?{" ".repeat(2 * megabyte)}{each("", "x")}")
+  like = if contents.has('x') { "# no" } else { "NaN" }
+  expect outcome(contents.replace("?", "#N/A"), [(2, 2)])
+    == outcome(contents.replace("?", like), [(2, 2)])
+}
