@@ -26,6 +26,8 @@
 13. Locations that share a rank are all in the short table, or none of them is.
 14. Asking for the short report never changes the exit code of a run.
 15. A commented-out record or location never hands its skips or records to another.
+16. A record gives the same report with one of README.md's spreadsheet errors as with `NaN` for that
+    sample.
 
 ## Other rules
 - On the command line, each file is one location, even a file that can't be opened.
@@ -57,7 +59,7 @@
   path that was tried, with the survey's folder in front.
 - A skip's numbers are plain digits, of any size. They're printed without leading zeros.
 - A skipped sample's line may be over a million bytes, for rule 9. Its first million have to show
-  that it's a sample, so they can't all be spaces.
+  that it's a sample, so they can't all be spaces, or stop partway through a spreadsheet's error.
 - Skipped samples count toward the two that a record needs.
 - A location's curve is that of its first record that doesn't fail.
 - The short report lists the unassessed locations above its table, as the full one does, for rules

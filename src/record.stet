@@ -6,6 +6,11 @@ import ./units { Millihertz, Stress, Thousandths, kpa_per_mpa, max_stress }
 // A damaged file may have no line break for gigabytes, and a line is held in memory until it ends.
 const max_line_bytes = 1_000_000
 
+// A spreadsheet writes these in place of a number, so among the samples they aren't comments.
+const spreadsheet_errors: List<Text> = [
+  "#N/A", "#DIV/0!", "#VALUE!", "#REF!", "#NAME?", "#NUM!", "#NULL!",
+]
+
 pub data Record { curve: Text, sample_rate: Millihertz, samples: List<Stress> }
   where samples.size >= 1
 
@@ -43,7 +48,10 @@ type Parser {
 // Returns the value in a line such as `curve: plate`.
 fn value_of(line: [u8], label: Str) -> Str? { (try line.strip_prefix(label)).trim().utf8() }
 
-fn is_ignored(line: [u8]) -> Bool { line.is_empty() or line.starts_with("#") }
+fn Parser.ignores(self, line: [u8]) -> Bool {
+  if not line.starts_with("#") { return line.is_empty() }
+  not (@expected is :sample_or_end and spreadsheet_errors.any(error => line == error.bytes))
+}
 
 fn parse_sample_rate(line: [u8]) -> Millihertz? {
   hertz = try Thousandths.read(try value_of(line, "hertz:"))
@@ -93,7 +101,7 @@ fn Parser.add_sample(edit self, line: [u8]) {
 fn Parser.add_line(edit self, raw_line: [u8]) {
   @line_number += 1
   line = raw_line.trim()
-  if is_ignored(line) { return }
+  if @ignores(line) { return }
 
   match @expected {
     :curve => {
@@ -128,7 +136,7 @@ fn Parser.would_skip(self, start: [u8]) -> Bool {
   line = start.trim()
   @expected is :sample_or_end
     and @skips.has(@sample_count + 1)
-    and not is_ignored(line)
+    and not @ignores(line)
     and not line.starts_with("end:")
 }
 
@@ -137,8 +145,14 @@ fn Parser.next_line(self, edit reader: io.Reader) -> List<u8>? {
   reader.read_line(max_line_bytes) catch e {
     start = copy reader.buffered().first_items(max_line_bytes)
     if e.reason is not :too_large or not @would_skip(start) { fail e }
+
+    // With any more text, a spreadsheet's error would be a comment after all.
+    must_end = start.trim().starts_with("#")
+    reader.skip(start.size)
     while reader.fill(1) > 0 and reader.buffered()[0] != '\n' {
-      reader.skip(reader.buffered().find_or_end('\n'))
+      size = reader.buffered().find_or_end('\n')
+      if must_end and not reader.buffered()[..size].trim().is_empty() { fail e }
+      reader.skip(size)
     }
 
     _ = reader.read_line()  // Only the line break is left, and this has the reader count the line.
