@@ -1332,3 +1332,55 @@ test "a spreadsheet's error that isn't skipped leaves its location unassessed" w
     }
   })
 }
+
+test "a dead gauge is noticed when it flickers between halves of a thousandth" with scenarios {
+  with_tool(() => {
+    for (name, flicker) in [
+      ("above.txt", " 0.5005 0.5505"),
+      ("across.txt", " -0.0005 0.0495"),
+      ("below.txt", " -0.5005 -0.5505"),
+      ("alive.txt", " 0.4994 0.5505"),
+    ] {
+      write_file(name, record_of("0 100 0 100{flicker.repeat(5)}", hertz: "0.005"))
+    }
+
+    expect run_command("--worst 1 above.txt across.txt below.txt alive.txt") == CommandResult {
+      exit_code: 1,
+      stdout: """
+        UNASSESSED, and not known to be healthy
+          above.txt: samples 5 to 14 stay within 0.05 MPa, so the gauge may be dead
+          across.txt: samples 5 to 14 stay within 0.05 MPa, so the gauge may be dead
+          below.txt: samples 5 to 14 stay within 0.05 MPa, so the gauge may be dead
+
+        Locations by damage per hour, worst first
+        Rank  Location   Curve    Hours     Damage   Per hour
+           1  alive.txt  bolted  0.7778  1.000e-06  1.286e-06
+
+        """,
+    }
+  })
+}
+
+test "equal swings tie, however their stresses are written" with scenarios {
+  with_tool(() => {
+    write_file("a.txt", record_of("28.0005 128.0005"))
+    write_file("b.txt", record_of("27.0005 127.0005"))
+    write_file("c.txt", record_of("-50.0005 49.9995"))
+    write_file("d.txt", record_of("2.80005e1 1280005e-4"))
+    write_file("e.txt", record_of("0 99.99949999999999999999"))
+    write_file("f.txt", record_of("0 -99.9995"))
+    expect run_command("--worst 1 a.txt b.txt c.txt d.txt e.txt f.txt") == CommandResult {
+      stdout: """
+        Locations by damage per hour, worst first
+        Rank  Location  Curve       Hours     Damage   Per hour
+           1  a.txt     bolted  0.0005556  5.000e-07  9.000e-04
+           1  b.txt     bolted  0.0005556  5.000e-07  9.000e-04
+           1  c.txt     bolted  0.0005556  5.000e-07  9.000e-04
+           1  d.txt     bolted  0.0005556  5.000e-07  9.000e-04
+
+        Lower priority: e.txt, f.txt
+
+        """,
+    }
+  })
+}
