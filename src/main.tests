@@ -1,4 +1,5 @@
 // These tests run the real main, with the real C module, on a simulated machine.
+import decimal
 import glue
 import sim
 import system
@@ -1382,5 +1383,27 @@ test "equal swings tie, however their stresses are written" with scenarios {
 
         """,
     }
+  })
+}
+
+// In tenths of a kilopascal. The ranges are at the edges of stillness and of a bin.
+const fine_levels: List<Int> = [0, 4, 5, 500, 505, 506, 1_000_004, 1_000_005]
+
+type FineLevel = Int where 0 <= it < fine_levels.size
+type FineLevels = List<FineLevel> where 2 <= it.size <= 8
+type Offset = Int where -10_000_000 <= it < 9_900_000
+
+test "adding the same thousandths to every stress never changes the report" (
+  levels: FineLevels,
+  offset: Offset,
+) with scenarios {
+  with_tool(() => {
+    reports = [0, offset].map(kpa => {
+      samples = levels.map(level => decimal.text(fine_levels[level] + kpa * 10, 4))
+      write_file("pier", record_of(samples.join(" "), hertz: "0.002"))
+      run_command("pier")
+    })
+
+    expect reports[0] == reports[1]
   })
 }
