@@ -28,10 +28,12 @@
 15. A commented-out record or location never hands its skips or records to another.
 16. A record gives the same report with one of README.md's spreadsheet errors as with `NaN` for that
     sample.
+17. Adding the same whole number of thousandths to every stress in a record, within the limits, never
+    changes the report.
 
 ## Other rules
 - On the command line, each file is one location, even a file that can't be opened.
-- Stresses are rounded to the nearest 0.001 MPa before either counter sees them.
+- Stresses are rounded before either counter sees them.
 - Cycles are counted as in ASTM E1049. The first and last samples count as peaks or valleys, and
   equal swings at the start of a record are half cycles.
 - A bin includes its lower edge. Bins that are empty in both histograms aren't printed.
