@@ -40,3 +40,14 @@ timeout 60 "$PROGRAM" frozen drift > out || code=$?
 test "$code" = 1
 grep -qx '  frozen: samples 360001 to 2880000 stay within 0.05 MPa, so the gauge may be dead' out
 test "$(tail -n 1 out | awk '{ print $1, $2, $4 }')" = '1 drift 24'
+
+# A year of hourly records from 24 gauges, with a mistake on the survey's last line.
+awk 'BEGIN {
+  for (g = 0; g < 24; g++) { print "location: " g; for (h = 0; h < 8760; h++) print "record: " g "/" h }
+  print "oops"
+}' > year
+
+code=0
+timeout 20 "$PROGRAM" --survey year 2> err || code=$?
+test "$code" = 2 || { echo "a year's survey: expected exit code 2, but got $code"; exit 1; }
+grep -q 'line 210265' err
