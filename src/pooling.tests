@@ -30,3 +30,10 @@ test "many odd sample rates add up exactly" {
   expect estimate("plate", charges)
     == Estimate { curve: "plate", hours: 200.0, damage: 720_000, per_hour: 3600 }
 }
+
+// Each piece lasts 1000 seconds here too. Adding them one at a time would run out of time.
+test "a year of hourly records from 24 loggers may each have a sample rate of its own" {
+  charges = List.filled_by(210_240, at => charge(1000, 99_000_000 + at, 99_000_000 + at))
+  expect estimate("plate", charges)
+    == Estimate { curve: "plate", hours: 58_400.0, damage: 210_240_000, per_hour: 3600 }
+}
