@@ -4,6 +4,9 @@
 - Should the short report show the bins in which the counters differ? `--worst` was asked to leave
   out the histograms, but rule 2 says that I'm shown every such bin. Rule 2 is kept: those bins, and
   no others, come first, under their location's name. If the counters agree, no bin is printed.
+- Is `may read anything` in package.stet a fair price for a large survey's speed? The program opens
+  only the files that the command line or the survey names, but nothing checks that as it runs.
+  `may read args, config` would, in time that grows with the square of the number of records.
 
 ## Rules that must always hold
 1. The old and new counters agree in every bin, in full cycles and in half cycles.

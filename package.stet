@@ -2,6 +2,10 @@ stet 55 sha384:26ddffcae810c9e652173bd82c143449b901fbec22662ef3d37be99e9c436ea6b
 
 // All that this program may access. If its code needs more, stet check says what to add.
 limits src/main.stet
-  may read args, config
+  // A survey may name any file. `args, config` would check each path against all the earlier ones,
+  // which takes minutes for a year's records. With no opt-out, data still can't choose a path.
+  may read anything
+  only src/record, src/survey may use files
+  nobody may use other opt-outs
 
 foreign src/legacy sandboxed
