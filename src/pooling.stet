@@ -42,36 +42,37 @@ pub spec fn is_pool_of(estimate: Estimate, charges: [Charge]) -> Bool {
 // the same traffic was cut differently, and a few odd sample rates would overflow an i128.
 data Length { ticks: Integer, rate: Integer }
 
-// The rate only grows if it has to, so pieces that share a sample rate just add up their samples.
-fn Length.plus(take self, sample_count: Size, sample_rate: Millihertz) -> Length {
-  claim if @rate.value() > 0 { result.rate.value() > 0 }
-  claim result.ticks.value() * @rate.value() * sample_rate
-    == (@ticks.value() * sample_rate + sample_count * @rate.value()) * result.rate.value()
+// Pieces that share a sample rate just add up their samples.
+fn Length.plus(self, other: Length) -> Length {
+  claim if @rate.value() > 0 and other.rate.value() > 0 { result.rate.value() > 0 }
+  claim result.ticks.value() * @rate.value() * other.rate.value()
+    == (@ticks.value() * other.rate.value() + other.ticks.value() * @rate.value())
+      * result.rate.value()
 
-  per_sample = @rate.div_rem_floor(Integer.from_int(sample_rate)) else panic("the rate isn't zero")
-  if per_sample.remainder.is_zero() {
-    Length { ticks: @ticks.add(per_sample.quotient.mul_int(sample_count)), rate: @rate }
-  } else {
-    Length {
-      ticks: @ticks.mul_int(sample_rate).add(@rate.mul_int(sample_count)),
-      rate: @rate.mul_int(sample_rate),
-    }
+  if @rate.compare(other.rate) == 0 {
+    return Length { ticks: @ticks.add(other.ticks), rate: @rate }
   }
+
+  Length { ticks: @ticks.mul(other.rate).add(other.ticks.mul(@rate)), rate: @rate.mul(other.rate) }
 }
 
+// Each new sample rate makes the numbers longer, so adding one piece at a time would take time in
+// the square of their number.
 fn length_of(charges: [Charge]) -> Length {
+  require not charges.is_empty()
   claim result.rate.value() > 0
   claim result.ticks.value() * joint_rate(charges) == joint_count(charges) * result.rate.value()
 
-  var length = Length { ticks: Integer.from_int(0), rate: Integer.from_int(1) }
-  for at, charge in charges {
-    invariant length.ticks.value() * joint_rate(charges[..at])
-      == joint_count(charges[..at]) * length.rate.value()
-
-    length = length.plus(charge.sample_count, charge.sample_rate)
+  if charges is [only] {
+    return Length {
+      ticks: Integer.from_int(only.sample_count),
+      rate: Integer.from_int(only.sample_rate),
+    }
   }
 
-  length
+  half = charges.size / 2
+  proof lengths_add_up(charges, half)
+  length_of(charges[..half]).plus(length_of(charges[half..]))
 }
 
 pub fn estimate(curve: Str, charges: [Charge]) -> Estimate {

@@ -1,4 +1,5 @@
-// Adding up pieces that have one damage per hour doesn't change it.
+// Adding up pieces that have one damage per hour doesn't change it, and their lengths can be added
+// in any two parts.
 part of pooling
 
 proof fn sums_score_the_same(per_hour: Int, charges: [Charge]) {
@@ -32,4 +33,14 @@ proof fn one_more_scores_the_same(per_hour: Int, total: Int, count: Int, rate: I
     count * next.sample_rate + next.sample_count * rate,
     rate * next.sample_rate,
   )
+}
+
+proof fn lengths_add_up(charges: [Charge], cut: Size) {
+  require cut <= charges.size
+  claim joint_rate(charges) == joint_rate(charges[..cut]) * joint_rate(charges[cut..])
+  claim joint_count(charges)
+    == joint_count(charges[..cut]) * joint_rate(charges[cut..])
+      + joint_count(charges[cut..]) * joint_rate(charges[..cut])
+
+  if cut < charges.size { lengths_add_up(charges[..charges.size - 1], cut) }
 }
