@@ -1407,3 +1407,37 @@ test "adding the same thousandths to every stress never changes the report" (
     expect reports[0] == reports[1]
   })
 }
+
+test "a name is quoted if it has a character that can't be seen, or would read as two"
+    with scenarios {
+  with_tool(() => {
+    var contents = ""
+    for at, name in ["deck\u{a0}", "deck", "pier 2, north", "de\u{200b}ck", "Öst 1,5"] {
+      contents.add("location: {name}\nrecord: {at}.txt\n")
+      write_file("{at}.txt", record_of("0 {200 - 20 * at}"))
+    }
+
+    write_file("survey.txt", contents)
+    expect run_command("--worst 1 --survey survey.txt") == CommandResult {
+      stdout: """
+        Locations by damage per hour, worst first
+        Rank  Location        Curve       Hours     Damage   Per hour
+           1  "deck\\xc2\\xa0"  bolted  0.0005556  4.000e-06  7.200e-03
+
+        Lower priority: deck, "pier 2, north", "de\\xe2\\x80\\x8bck", Öst 1,5
+
+        """,
+    }
+  })
+}
+
+test "a missing record's path shows the character that can't be seen" with scenarios {
+  with_tool(() => {
+    write_file("survey", "location: deck\nrecord: swing\u{200b}\nskip: 1 to 2")
+    expect run_command("--survey survey").stdout.lines().first_items(3) == [
+      "Location deck",
+      `Skipped: "swing\xe2\x80\x8b", samples 1 to 2`,
+      `UNASSESSED: "swing\xe2\x80\x8b": can't read "swing\xe2\x80\x8b": no such file or folder`,
+    ]
+  })
+}
