@@ -1,3 +1,4 @@
+import codec
 import system
 import ./damage { Damage }
 import ./gauge { Gauge }
@@ -94,4 +95,62 @@ test "the short report shows the bins in which the counters differ, and no other
 
     Locations by damage per hour, worst first
     """)
+}
+
+// Unicode's spaces and format characters, from the first after the plain space.
+fn unseen_chars() -> List<Char> {
+  ranges = (unicode.property_ranges("White_Space") else panic("Unicode has that property"))
+    + (unicode.category_ranges("Cf") else panic("Unicode has that category"))
+  var chars = List<Char>()
+  for ends in ranges.chunks(2) {
+    for code in max(ends[0], 0x21)..=ends[1] {
+      chars.push(Char.of(u32(code)) else panic("none is a surrogate"))
+    }
+  }
+
+  chars
+}
+
+test "every other space and format character is escaped, wherever its name is printed" {
+  (before, after) = each(("", ""), ("de", "ck"), ("pier 2, ", ""))
+  chars = unseen_chars()
+  expect ['\u{a0}', '\u{ad}', '\u{200b}', '\u{3000}', '\u{feff}'].all(c => chars.has(c))
+  for c in chars {
+    escaped = codec.hex("{c}").bytes.chunks(2).map(pair => `\x` + pair.utf8_lossy()).join("")
+    expect lines_naming("{before}{c}{after}")
+      .all(line => line.contains(" \"{before}{escaped}{after}\""))
+  }
+}
+
+table Part | text: Str {
+  letter   | "a"
+  comma    | ","
+  space    | " "
+  no_break | "\u{a0}"
+  spelling | `\xc2\xa0`
+}
+
+type Name = List<Part> where 1 <= it.size <= 4
+type Names = List<Name> where 1 <= it.size <= 4
+
+// Reads a list as a person would. Outside quotes, a comma and any kind of space end a name.
+fn names_in(list: Str) -> List<Text> {
+  if list.strip_prefix("\"") is some(opened) {
+    (quoted, after) = opened.cut('"')
+    name = quoted.split_text(`\\`).map(part => part.replace(`\xc2\xa0`, "\u{a0}")).join(`\`)
+    var names: List<Text> = [name]
+    if after?.strip_prefix(", ") is some(more) { names.extend(names_in(more)) }
+    return names
+  }
+
+  as_seen = list.replace("\u{a0}", " ")
+  (name, after) = as_seen.cut_text(", ")
+  var names: List<Text> = [name]
+  if after is some(more) { names.extend(names_in(more)) }
+  names
+}
+
+test "a list of names reads back as just those names" (drawn: Names) {
+  names = drawn.map(parts => parts.map(part => part.text).join(""))
+  expect names_in(name_list(names)) == names
 }
