@@ -7,6 +7,8 @@
 - Is `may read anything` in package.stet a fair price for a large survey's speed? The program opens
   only the files that the command line or the survey names, but nothing checks that as it runs.
   `may read args, config` would, in time that grows with the square of the number of records.
+- Should a `"` inside a quoted name be escaped? It isn't, since quoted names were to keep their form.
+  So the one name `a, b", "c, d` still reads as two after `Lower priority:`.
 
 ## Rules that must always hold
 1. The old and new counters agree in every bin, in full cycles and in half cycles.
@@ -69,4 +71,5 @@
 - A location's curve is that of its first record that doesn't fail.
 - The short report lists the unassessed locations above its table, as the full one does, for rules
   5 and 6. They don't count toward N, and are never called lower priority.
-- A name with `, ` in it isn't quoted for that, so after `Lower priority:` it can read as two.
+- The path after a reason's `can't read` has its spaces and format characters escaped as a name's
+  are. A curve's name doesn't, and nor do the messages on standard error.

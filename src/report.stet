@@ -18,22 +18,42 @@ fn lives(amount: Damage) -> Text { scientific(damage.in_lives(amount)) }
 
 fn hours(estimate: Estimate) -> Text { printf.format_double(estimate.hours, 'g', 4) }
 
-// A location's name as it's printed. One that wouldn't show as it is goes in quotes, with escapes,
-// so that different names stay different.
+// Whether it would pass for a plain space, or for nothing at all.
+fn is_unseen(c: Char) -> Bool {
+  (c.is_space() and c != ' ') or unicode.category(c) is :format
+}
+
+fn escape_unseen(text: Str) -> Text {
+  var escaped = ""
+  for c in text.chars {
+    if is_unseen(c) {
+      for byte in "{c}".bytes { escaped.add("\\x{byte.hex(2)}") }
+    } else {
+      escaped.push_char(c)
+    }
+  }
+
+  escaped
+}
+
+// A location's or record's name as it's printed. One that wouldn't show as it is, or would read as
+// two in a list, goes in quotes, with escapes, so that different names stay different.
 fn label(name: Str) -> Text {
   is_plain = name == name.trim()
     and not name.starts_with("\"")
-    and not name.chars.any(c => c.is_unsafe_to_print())
+    and not name.contains(", ")
+    and not name.chars.any(c => c.is_unsafe_to_print() or is_unseen(c))
   if is_plain { return name }
 
-  // unquoted_line escapes all but these two. quoted_line would cut a long name short.
+  // unquoted_line escapes what's unsafe, but not these two. quoted_line would cut a long name
+  // short.
   escaped = system.unquoted_line(name.replace(`\`, `\\`).replace("\t", `\x09`))
-  "\"{escaped}\""
+  escape_unseen("\"{escaped}\"")
 }
 
 fn explain(reason: Reason, numbers_samples: Bool) -> Text {
   printf.replace_control_chars(match reason {
-    :unreadable(error) => "can't read {error}"
+    :unreadable(error) => escape_unseen("can't read {error}")
     :bad_record(bad) if numbers_samples and bad.sample_number is some(number) =>
       "line {bad.line_number} (sample {number}): {bad.problem.message}"
     :bad_record(bad) => "line {bad.line_number}: {bad.problem.message}"
