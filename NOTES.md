@@ -1,9 +1,6 @@
 # Notes
 
 ## Open questions about the spec
-- Should the short report show the bins in which the counters differ? `--worst` was asked to leave
-  out the histograms, but rule 2 says that I'm shown every such bin. Rule 2 is kept: those bins, and
-  no others, come first, under their location's name. If the counters agree, no bin is printed.
 - Is `may read anything` in package.stet a fair price for a large survey's speed? The program opens
   only the files that the command line or the survey names, but nothing checks that as it runs.
   `may read args, config` would, in time that grows with the square of the number of records.
@@ -13,6 +10,7 @@
 ## Rules that must always hold
 1. The old and new counters agree in every bin, in full cycles and in half cycles.
 2. If they ever differ, I'm shown every bin that differs, and the gauge or records that it came from.
+   That holds in the short report too.
 3. No swing within a piece is lost or counted twice, and no cycle joins two pieces. A record without
    skips is one piece.
 4. A location never ranks higher just because its gauge ran longer, which means the same traffic
