@@ -4,8 +4,8 @@
 - Is `may read anything` in package.stet a fair price for a large survey's speed? The program opens
   only the files that the command line or the survey names, but nothing checks that as it runs.
   `may read args, config` would, in time that grows with the square of the number of records.
-- Should a `"` inside a quoted name be escaped? It isn't, since quoted names were to keep their form.
-  So the one name `a, b", "c, d` still reads as two after `Lower priority:`.
+- Should a `"` inside a quoted name be escaped? It isn't, since quoted names were to keep their
+  form. So the one name `a, b", "c, d` still reads as two after `Lower priority:`.
 
 ## Rules that must always hold
 1. The old and new counters agree in every bin, in full cycles and in half cycles.
@@ -31,8 +31,8 @@
 15. A commented-out record or location never hands its skips or records to another.
 16. A record gives the same report with one of README.md's spreadsheet errors as with `NaN` for that
     sample.
-17. Adding the same whole number of thousandths to every stress in a record, within the limits, never
-    changes the report.
+17. Adding the same whole number of thousandths to every stress in a record, within the limits,
+    never changes the report.
 
 ## Other rules
 - On the command line, each file is one location, even a file that can't be opened.
