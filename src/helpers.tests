@@ -1,7 +1,26 @@
+// What the tests of several modules share.
 import big { Integer }
+import ./damage { Damage }
+import ./gauge { Estimate, Gauge }
 import ./legacy { Legacy }
+import ./location { Location }
 import ./skips { Skip, Skips }
 import ./units { Range, Stress }
+
+// A record's text. The samples are given with a space between each two.
+pub fn record_of(samples: Str, curve: Str = "bolted", hertz: Str = "1") -> Text {
+  lines = samples.replace(" ", "\n")
+  "curve: {curve}\nhertz: {hertz}\n{lines}\nend: {samples.words().count()}\n"
+}
+
+pub fn assessed(name: Str, per_hour: Damage, hours: Size = 1) -> Location {
+  estimate = Estimate { curve: "plate", hours: F64(hours), damage: per_hour * hours, per_hour }
+  location.of_gauge(Gauge { name, rows: [], verdict: :assessed(estimate) })
+}
+
+pub fn dead(name: Str) -> Location {
+  location.of_gauge(Gauge { name, rows: [], verdict: :unassessed(:never_changes) })
+}
 
 pub fn skips_of(pairs: [(Int, Int)]) -> Skips {
   Skips(pairs.map(((first, last)) => Skip {

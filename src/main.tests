@@ -4,15 +4,10 @@ import glue
 import sim
 import system
 import server/scenarios { CommandResult, run_command, write_file }
-import ./helpers { old_damage }
+import ./helpers { old_damage, record_of }
 import ./histogram { Bin }
 import ./legacy { Legacy }
 import ./units { BinWidth, Range, Stress, Thousandths }
-
-fn record_of(samples: Str, curve: Str = "bolted", hertz: Str = "1") -> Text {
-  lines = samples.replace(" ", "\n")
-  "curve: {curve}\nhertz: {hertz}\n{lines}\nend: {samples.words().count()}\n"
-}
 
 fn with_tool(scene: fn()) {
   scenarios.run(main, autostart: false, () => {

@@ -1,16 +1,10 @@
-import ./damage { Damage }
-import ./gauge { Gauge }
-
-fn assessed(name: Str, per_hour: Damage, hours: Size = 1) -> Location {
-  estimate = Estimate { curve: "plate", hours: F64(hours), damage: per_hour * hours, per_hour }
-  location.of_gauge(Gauge { name, rows: [], verdict: :assessed(estimate) })
-}
+import ./helpers { assessed, dead }
 
 test "the worst comes first, ties share a rank, and the unassessed have none" {
   places = rank([
     assessed("idle", 0),
     assessed("short", 5),
-    location.of_gauge(Gauge { name: "dead", rows: [], verdict: :unassessed(:never_changes) }),
+    dead("dead"),
     assessed("long", 5, hours: 1000),
     assessed("worst", 6),
   ])

@@ -1,7 +1,7 @@
 import big { Integer }
 import system { FakeDisk }
 import tasks
-import ./helpers { skips_of }
+import ./helpers { record_of, skips_of }
 
 fn pieces_in(contents: [u8], pairs: [(Int, Int)]) -> List<Piece> {
   var parser = Parser { skips: skips_of(pairs) }
@@ -118,10 +118,6 @@ test "a sample's line that's lost or doubled is noticed" {
     problem: :wrong_count,
     ..,
   }
-}
-
-fn record_of(samples: Str) -> Text {
-  "curve: plate\nhertz: 1\n{samples.replace(" ", "\n")}\nend: {samples.words().count()}"
 }
 
 test "skips cut a record into pieces, and blank lines and comments aren't samples" {
@@ -298,7 +294,7 @@ test "a spreadsheet's error is a comment outside the samples, or with anything a
   cell = error_cells[each(0..error_cells.size)]
   near_misses = "{cell} here\n#{cell}\n# {cell[1..]}\n{cell.lower_ascii()}\n{cell[..cell.size - 1]}"
   expect parse("{cell}\ncurve: plate\n{cell}\nhertz: 1\n0\n{near_misses}\n1\nend: 2\n{cell}")
-    == parse(record_of("0 1"))
+    == parse(record_of("0 1", curve: "plate"))
 }
 
 test "a skipped spreadsheet's error may run past the longest line, but only by spaces" {

@@ -1,7 +1,7 @@
 import codec
 import system
-import ./damage { Damage }
 import ./gauge { Gauge }
+import ./helpers { assessed, dead }
 import ./histogram { Bin, Row }
 
 // The lines that name a location: its heading, its rank, a bin that differs, and why it's
@@ -44,15 +44,6 @@ test "a name isn't taken for another that's printed with its spelling" (name: Li
 test "an ordinary name is printed as it's given" {
   name = each("records/deck.txt", "north pier (2)", `records\deck.txt`, "Опора 1", "橋")
   expect lines_naming(name).all(line => line.contains(" {name}"))
-}
-
-fn assessed(name: Str, per_hour: Damage) -> Location {
-  estimate = Estimate { curve: "plate", hours: 1.0, damage: per_hour, per_hour }
-  location.of_gauge(Gauge { name, rows: [], verdict: :assessed(estimate) })
-}
-
-fn dead(name: Str) -> Location {
-  location.of_gauge(Gauge { name, rows: [], verdict: :unassessed(:never_changes) })
 }
 
 test "the short report lists an unassessed location first, and never as lower priority" {
