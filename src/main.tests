@@ -9,18 +9,48 @@ import ./histogram { Bin }
 import ./legacy { Legacy }
 import ./units { BinWidth, Range, Stress, Thousandths }
 
-fn with_tool(scene: fn()) {
-  scenarios.run(main, autostart: false, () => {
-    write_file("astm", record_of("-40 20 -60 100 -20 60 -80 80 -40"))
-    write_file("swing", record_of("0 100"))
-    scene()
-  })
+// The machine starts with no files.
+fn with_tool(scene: fn()) { scenarios.run(main, autostart: false, scene) }
+
+// The samples of the example in ASTM E1049, times 20.
+const astm_example = "-40 20 -60 100 -20 60 -80 80 -40"
+
+// The full report on some records, without each gauge's own section.
+fn summary(arguments: Str) -> Text {
+  run_command(arguments).stdout
+    .split_text("\n\n")
+    .filter(part => not part.starts_with("Gauge"))
+    .join("\n\n")
 }
 
-// The samples are those of the example in ASTM E1049, times 20. They close into one cycle each of
-// 60, 80, 140 and 180 MPa, from which the damage was worked out separately.
+// The command gets exit code 2, no report, and a message that has this text in it.
+fn expect_refused(arguments: Str, message: Str) {
+  result = run_command(arguments)
+  expect result.exit_code == 2
+  expect result.stdout == ""
+  expect result.stderr.contains(message)
+}
+
+// A crash reaches Stet as a panic in the call. test/crash.sh has real ones.
+type FragileModule {}
+
+FragileModule is Legacy {
+  fn rainflow(self, samples: [Stress], width: BinWidth) -> List<Bin> {
+    if samples.size == 3 { panic("it crashed while counting") }
+    Legacy.rainflow(samples, width)
+  }
+
+  fn damage_per_cycle(self, curve: Str, ranges: [Range]) -> List<F64> {
+    if curve == "plate" { panic("it crashed in a curve") }
+    Legacy.damage_per_cycle(curve, ranges)
+  }
+}
+
+// The samples close into one cycle each of 60, 80, 140 and 180 MPa, from which the damage was
+// worked out separately.
 test "the two histograms are printed side by side" with scenarios {
   with_tool(() => {
+    write_file("astm", record_of(astm_example))
     expect run_command("astm --bin-width 50") == CommandResult {
       stdout: """
         Gauge astm
@@ -42,6 +72,8 @@ test "the two histograms are printed side by side" with scenarios {
 
 test "each difference is shown with its gauge" with scenarios {
   with_tool(() => {
+    write_file("astm", record_of(astm_example))
+    write_file("swing", record_of("0 100"))
     Legacy.rainflow.answer_next([Bin { full: 1 }, Bin {}, Bin { half: 2 }])
     result = run_command("swing astm --bin-width 50")
     expect result.exit_code == 1
@@ -69,6 +101,7 @@ test "a location that can't be assessed says why, and the others go on" with sce
   )
 
   with_tool(() => {
+    write_file("swing", record_of("0 100"))
     write_file("bad", contents)
     result = run_command("bad missing swing")
     expect result.exit_code == 1
@@ -81,6 +114,8 @@ test "a location that can't be assessed says why, and the others go on" with sce
 test "a fault in the C module leaves that location unassessed, and the others go on"
     with scenarios {
   with_tool(() => {
+    write_file("astm", record_of(astm_example))
+    write_file("swing", record_of("0 100"))
     Legacy.rainflow.answer_next(glue.LibraryError { message: "no memory" })
     Legacy.damage_per_cycle.answer_next([1e-7, 0.0, 1e-7, 1e-7])
     write_file("other", record_of("0 100"))
@@ -97,21 +132,6 @@ test "a fault in the C module leaves that location unassessed, and the others go
   })
 }
 
-// A crash reaches Stet as a panic in the call. test/crash.sh has real ones.
-type FragileModule {}
-
-FragileModule is Legacy {
-  fn rainflow(self, samples: [Stress], width: BinWidth) -> List<Bin> {
-    if samples.size == 3 { panic("it crashed while counting") }
-    Legacy.rainflow(samples, width)
-  }
-
-  fn damage_per_cycle(self, curve: Str, ranges: [Range]) -> List<F64> {
-    if curve == "plate" { panic("it crashed in a curve") }
-    Legacy.damage_per_cycle(curve, ranges)
-  }
-}
-
 type Fate = sound | crashes_counting | crashes_in_curve
 type Fates = List<Fate> where it.size <= 6
 
@@ -120,6 +140,7 @@ test "a crash in the C module costs only the location that it happened on" (fate
   crashes = fates.count(fate => fate is not :sound)
   sim.allow_panics(crashes)
   with_tool(() => {
+    write_file("swing", record_of("0 100"))
     var names: List<Text> = [], sound_names: List<Text> = []
     for at, fate in fates {
       name = "at{at}"
@@ -144,15 +165,9 @@ test "a crash in the C module costs only the location that it happened on" (fate
   })
 }
 
-fn summary(arguments: Str) -> Text {
-  run_command(arguments).stdout
-    .split_text("\n\n")
-    .filter(part => not part.starts_with("Gauge"))
-    .join("\n\n")
-}
-
 test "locations are ranked by damage per hour, below those that are unassessed" with scenarios {
   with_tool(() => {
+    write_file("swing", record_of("0 100"))
     write_file("long", record_of("0 100 ".repeat(1800).trim()))
     write_file("weak", record_of("0 100", curve: "coverplate"))
     write_file("calm", record_of("0 1"))
@@ -174,12 +189,15 @@ test "locations are ranked by damage per hour, below those that are unassessed" 
 
 test "the width of the bins doesn't change the ranking" with scenarios {
   with_tool(() => {
+    write_file("astm", record_of(astm_example))
+    write_file("swing", record_of("0 100"))
     expect summary("astm swing --bin-width 0.1") == summary("astm swing --bin-width 1000")
   })
 }
 
 test "a record from Windows reads the same" with scenarios {
   with_tool(() => {
+    write_file("swing", record_of("0 100"))
     expected = run_command("swing")
     write_file("swing", "\u{feff}" + record_of("0 100").replace("\n", "\r\n"))
     expect run_command("swing") == expected
@@ -523,6 +541,8 @@ test "every name is one location, however often and wherever it's given" (mentio
   for mention in mentions { firsts.push_unique(mention) }
 
   with_tool(() => {
+    write_file("astm", record_of(astm_example))
+    write_file("swing", record_of("0 100"))
     for name in names[5..] { write_file(name, record_of("0 100")) }
     result = run_command(mentions.map(at => copy names[at]).join(" "))
     expect result.stdout.lines().count(line => line.starts_with("Gauge ")) == firsts.size
@@ -531,10 +551,16 @@ test "every name is one location, however often and wherever it's given" (mentio
 }
 
 test "a wrong command line exits with 2" with scenarios {
-  arguments = each("", "swing --bin-width 0", "swing --bin-width 0.25", "swing --bin-width 1001")
+  (arguments, message) = each(
+    ("", "RECORD"),
+    ("swing --bin-width 0", "--bin-width"),
+    ("swing --bin-width 0.25", "--bin-width"),
+    ("swing --bin-width 1001", "--bin-width"),
+  )
+
   with_tool(() => {
-    result = run_command(arguments)
-    expect result.exit_code == 2 and result.stdout == ""
+    write_file("swing", record_of("0 100"))
+    expect_refused(arguments, message)
   })
 }
 
@@ -547,35 +573,31 @@ type Saved = whole | twice_over | cut_short | missing
 data Site { levels: Levels, hertz: Hertz, curve: Curve, saved: Saved }
 type Bridge = List<Site> where 1 <= it.size <= 5
 
-fn save(name: Str, location: Site) {
-  if location.saved is :missing { return }
-  levels = if location.saved is :twice_over {
-    location.levels + location.levels
-  } else {
-    location.levels
-  }
+fn save(name: Str, site: Site) {
+  if site.saved is :missing { return }
+  levels = if site.saved is :twice_over { site.levels + site.levels } else { site.levels }
 
-  end = if location.saved is :cut_short { "" } else { "end: {levels.size}\n" }
+  end = if site.saved is :cut_short { "" } else { "end: {levels.size}\n" }
   lines = levels.map(level => "{level * 100}\n").join("")
-  write_file(name, "curve: {location.curve.name}\nhertz: {location.hertz}\n{lines}{end}")
+  write_file(name, "curve: {site.curve.name}\nhertz: {site.hertz}\n{lines}{end}")
 }
 
 // A pass does the damage that playing it again would add. It's none for an unassessed location.
-fn model_per_hour(location: Site) -> F64? {
-  if location.saved is :cut_short | :missing { return none }
-  if location.levels.min() == location.levels.max() { return none }
-  samples = location.levels.map(level => Stress(level * 100_000))
-  once = try old_damage(location.curve.name, samples)
-  twice = try old_damage(location.curve.name, samples + samples)
-  (twice - once) * 3600.0 * F64(location.hertz) / F64(samples.size)
+fn model_per_hour(site: Site) -> F64? {
+  if site.saved is :cut_short | :missing { return none }
+  if site.levels.min() == site.levels.max() { return none }
+  samples = site.levels.map(level => Stress(level * 100_000))
+  once = try old_damage(site.curve.name, samples)
+  twice = try old_damage(site.curve.name, samples + samples)
+  (twice - once) * 3600.0 * F64(site.hertz) / F64(samples.size)
 }
 
 test "the whole report agrees with a model that only uses the C module" (bridge: Bridge)
     with scenarios {
   with_tool(() => {
     names = List.filled_by(bridge.size, at => "at{at}")
-    for at, location in bridge { save(names[at], location) }
-    expected = bridge.map(location => model_per_hour(location))
+    for at, site in bridge { save(names[at], site) }
+    expected = bridge.map(site => model_per_hour(site))
 
     result = run_command(names.join(" "))
     expect result.exit_code == if expected.all(per_hour => per_hour is not none) { 0 } else { 1 }
@@ -929,9 +951,7 @@ test "a survey can't name a record twice" with scenarios {
         """,
     )
     write_file("a.txt", record_of("0 100"))
-    result = run_command("--survey survey.txt")
-    expect result.exit_code == 2 and result.stdout == ""
-    expect result.stderr.contains("line 5")
+    expect_refused("--survey survey.txt", "line 5")
   })
 }
 
@@ -948,9 +968,7 @@ test "a skip can't belong to another location's record" with scenarios {
         """,
     )
     write_file("a.txt", record_of("0 100 0 100"))
-    result = run_command("--survey survey.txt")
-    expect result.exit_code == 2 and result.stdout == ""
-    expect result.stderr.contains("line 4")
+    expect_refused("--survey survey.txt", "line 4")
   })
 }
 
@@ -964,15 +982,16 @@ test "a survey that can't be used gets a message, no report and exit code 2" wit
   )
 
   with_tool(() => {
+    write_file("swing", record_of("0 100"))
     write_file("survey", "location: deck\nrecord: swing\n")
     write_file("empty", "# Nothing yet.\n")
-    result = run_command(arguments)
-    expect result.exit_code == 2 and result.stdout == "" and result.stderr.contains(message)
+    expect_refused(arguments, message)
   })
 }
 
 test "a bin that differs in any piece names its records, even if the sums agree" with scenarios {
   with_tool(() => {
+    write_file("swing", record_of("0 100"))
     write_file("survey", "location: deck\nrecord: cut\nskip: 3 to 3\nrecord: swing\nrecord: last\n")
     write_file("cut", record_of("0 100 NaN 0 100"))
     write_file("last", record_of("0 100 0"))
@@ -994,6 +1013,7 @@ test "a crash on one piece fails its record, and all the other pieces are counte
     with scenarios, Legacy = FragileModule {} {
   sim.allow_panics(1)
   with_tool(() => {
+    write_file("swing", record_of("0 100"))
     write_file("survey", "location: deck\nrecord: cut\nskip: 4 to 4\nlocation: pier\nrecord: swing")
     write_file("cut", record_of("0 100 0 NaN 0 80"))
     output = run_command("--survey survey").stdout
@@ -1159,14 +1179,15 @@ test "a survey's short report leaves out its skips, and quotes names as usual" w
 test "N has to be a whole number from 1 to 1000" with scenarios {
   worst = each("0", "1001", "-1", "1.5", "2.0", "1e2", "two", "''", "", "9".repeat(30))
   with_tool(() => {
+    write_file("swing", record_of("0 100"))
     write_file("survey", "location: deck\nrecord: swing\n")
-    result = run_command("--worst {worst} {each("swing", "--survey survey")}")
-    expect result.exit_code == 2 and result.stdout == "" and result.stderr.contains("--worst")
+    expect_refused("--worst {worst} {each("swing", "--survey survey")}", "--worst")
   })
 }
 
 test "a survey's short report shows each bin that differs, even if the sums agree" with scenarios {
   with_tool(() => {
+    write_file("swing", record_of("0 100"))
     write_file("survey", "location: deck\nrecord: cut\nskip: 3 to 3\nrecord: swing\nrecord: high\n")
     write_file("cut", record_of("0 100 NaN 0 100"))
     write_file("high", record_of("0 300"))
@@ -1240,8 +1261,7 @@ test "a commented-out record or location can't leave its lines to the one above"
     write_file("survey.txt", "location: girder\n  record: may.txt\n{lines}\n  record: h.txt\n")
     write_file("may.txt", record_of("0 50 0 300 0 50 0"))
     write_file("h.txt", record_of("0 100"))
-    result = run_command("--survey survey.txt")
-    expect result.exit_code == 2 and result.stdout == "" and result.stderr.contains(message)
+    expect_refused("--survey survey.txt", message)
   })
 }
 
@@ -1428,6 +1448,7 @@ test "a name is quoted if it has a character that can't be seen, or would read a
 
 test "a missing record's path shows the character that can't be seen" with scenarios {
   with_tool(() => {
+    write_file("swing", record_of("0 100"))
     write_file("survey", "location: deck\nrecord: swing\u{200b}\nskip: 1 to 2")
     expect run_command("--survey survey").stdout.lines().first_items(3) == [
       "Location deck",
