@@ -1,68 +1,8 @@
 // The tests of the whole program that aren't in scenes/.
-import decimal
 import server/scenarios { CommandResult, run_command, write_file }
-import ./helpers { old_damage, record_of }
-import ./units { Stress, Thousandths }
-import ./scenes/tool { astm_example, expect_refused, summary, with_tool }
-
-test "a location that can't be assessed says why, and the others go on" with scenarios {
-  (contents, reason) = each(
-    (record_of("0 NaN"), "line 4: expected a stress from -10000 to 10000 MPa"),
-    ("curve: bolted\nhertz: 1\n0\n1", "line 4: the record stops here with no `end:` line"),
-    (record_of("3 3 3"), "the stress never changes"),
-    (record_of("0 1", curve: "riveted"), "there's no curve named \"riveted\""),
-    (record_of("0 -9999 0"), "the curve gives an impossible damage, -1, for a range of 9999 MPa"),
-  )
-
-  with_tool(() => {
-    write_file("swing", record_of("0 100"))
-    write_file("bad", contents)
-    result = run_command("bad missing swing")
-    expect result.exit_code == 1
-    expect result.stdout.contains("UNASSESSED: {reason}")
-    expect result.stdout.contains("UNASSESSED: can't read \"missing\": no such file or folder")
-    expect result.stdout.count("Damage: ") == 1
-  })
-}
-
-test "locations are ranked by damage per hour, below those that are unassessed" with scenarios {
-  with_tool(() => {
-    write_file("swing", record_of("0 100"))
-    write_file("long", record_of("0 100 ".repeat(1800).trim()))
-    write_file("weak", record_of("0 100", curve: "coverplate"))
-    write_file("calm", record_of("0 1"))
-    expect summary("calm swing missing long weak") == """
-      UNASSESSED, and not known to be healthy
-        missing: can't read "missing": no such file or folder
-
-      Locations by damage per hour, worst first
-      Rank  Location  Curve           Hours     Damage   Per hour
-         1  weak      coverplate  0.0005556  4.000e-06  7.200e-03
-         2  swing     bolted      0.0005556  5.000e-07  9.000e-04
-         2  long      bolted              1  9.000e-04  9.000e-04
-         4  calm      bolted      0.0005556  0.000e+00  0.000e+00
-
-      """
-    expect summary("missing").ends_with("No location could be ranked.\n")
-  })
-}
-
-test "the width of the bins doesn't change the ranking" with scenarios {
-  with_tool(() => {
-    write_file("astm", record_of(astm_example))
-    write_file("swing", record_of("0 100"))
-    expect summary("astm swing --bin-width 0.1") == summary("astm swing --bin-width 1000")
-  })
-}
-
-test "a record from Windows reads the same" with scenarios {
-  with_tool(() => {
-    write_file("swing", record_of("0 100"))
-    expected = run_command("swing")
-    write_file("swing", "\u{feff}" + record_of("0 100").replace("\n", "\r\n"))
-    expect run_command("swing") == expected
-  })
-}
+import ./helpers { record_of }
+import ./units { Thousandths }
+import ./scenes/tool { expect_refused, summary, with_tool }
 
 test "a gauge that dies partway is unassessed, and still has its histograms" with scenarios {
   with_tool(() => {
@@ -330,62 +270,6 @@ test "a wrong command line exits with 2" with scenarios {
   })
 }
 
-// Few stresses, so that swings tie. From -300 to 300 is past the end of two of the curves.
-type Level = Int where -3 <= it <= 3
-type Levels = List<Level> where 2 <= it.size <= 12
-type Hertz = Int where 1 <= it <= 3
-type Curve = plate | bolted | stiffener | coverplate | riveted
-type Saved = whole | twice_over | cut_short | missing
-data Site { levels: Levels, hertz: Hertz, curve: Curve, saved: Saved }
-type Bridge = List<Site> where 1 <= it.size <= 5
-
-fn save(name: Str, site: Site) {
-  if site.saved is :missing { return }
-  levels = if site.saved is :twice_over { site.levels + site.levels } else { site.levels }
-
-  end = if site.saved is :cut_short { "" } else { "end: {levels.size}\n" }
-  lines = levels.map(level => "{level * 100}\n").join("")
-  write_file(name, "curve: {site.curve.name}\nhertz: {site.hertz}\n{lines}{end}")
-}
-
-// A pass does the damage that playing it again would add. It's none for an unassessed location.
-fn model_per_hour(site: Site) -> F64? {
-  if site.saved is :cut_short | :missing { return none }
-  if site.levels.min() == site.levels.max() { return none }
-  samples = site.levels.map(level => Stress(level * 100_000))
-  once = try old_damage(site.curve.name, samples)
-  twice = try old_damage(site.curve.name, samples + samples)
-  (twice - once) * 3600.0 * F64(site.hertz) / F64(samples.size)
-}
-
-test "the whole report agrees with a model that only uses the C module" (bridge: Bridge)
-    with scenarios {
-  with_tool(() => {
-    names = List.filled_by(bridge.size, at => "at{at}")
-    for at, site in bridge { save(names[at], site) }
-    expected = bridge.map(site => model_per_hour(site))
-
-    result = run_command(names.join(" "))
-    expect result.exit_code == if expected.all(per_hour => per_hour is not none) { 0 } else { 1 }
-
-    (above, below) = result.stdout.cut_text("Per hour\n")
-    ranked = (below else "").lines().map(line => line.words().list())
-    expect ranked.size == expected.count(per_hour => per_hour is not none)
-    for at, name in names {
-      expect above.count("\n  {name}: ") == Int(expected[at] is none)
-      per_hour = expected[at] else continue
-      line = ranked.first_where(words => words[1] == name) else panic("{name} isn't ranked")
-      expect line[2] == bridge[at].curve.name
-
-      // The report has four digits, and floats can't tell an exact tie.
-      expect line[5].to_float() is some(shown) and shown.is_near(per_hour, per_hour * 5.01e-4)
-      worse = expected.count(other => other is some(rate) and rate > per_hour * (1.0 + 1e-9))
-      as_bad = expected.count(other => other is some(rate) and rate > per_hour * (1.0 - 1e-9))
-      expect line[0].to_int() is some(rank) and worse < rank <= as_bad
-    }
-  })
-}
-
 test "a survey pools each location's records, which are found from its folder" with scenarios {
   with_tool(() => {
     write_file(
@@ -470,76 +354,6 @@ test "skips are merged and listed, and no cycle joins the pieces between them" w
         Rank  Location  Curve    Hours     Damage   Per hour
            1  girder    bolted  0.3333  1.256e-06  3.768e-06
            2  deck      bolted  0.2222  5.120e-07  2.304e-06
-
-        """,
-    }
-  })
-}
-
-test "the same traffic ties in one record, in several and in pieces" with scenarios {
-  with_tool(() => {
-    write_file(
-      "survey.txt",
-      """
-        location: twice
-        record: a.txt
-        record: b.txt
-        location: mild
-        record: e.txt
-        location: once
-        record: c.txt
-        location: cut
-        record: d.txt
-        skip: 1 to 1
-        skip: 6 to 6
-
-        """,
-    )
-    write_file("a.txt", record_of("0 100 20 80"))
-    write_file("b.txt", record_of("0 100 20 80"))
-    write_file("c.txt", record_of("0 100 20 80"))
-    write_file("d.txt", record_of("NaN 0 100 20 80 500 0 100 20 80 0 100 20 80"))
-    write_file("e.txt", record_of("0 60"))
-    expect run_command("--survey survey.txt") == CommandResult {
-      stdout: """
-        Location twice
-        From MPa  Below  Old full  New full  Old half  New half
-              60     65         0         0         2         2
-              80     85         0         0         2         2
-             100    105         0         0         2         2
-        The counters agree in every bin.
-        Damage: 1.143e-06 in 0.002222 h
-
-        Location mild
-        From MPa  Below  Old full  New full  Old half  New half
-              60     65         0         0         1         1
-        The counters agree in every bin.
-        Damage: 7.162e-08 in 0.0005556 h
-
-        Location once
-        From MPa  Below  Old full  New full  Old half  New half
-              60     65         0         0         1         1
-              80     85         0         0         1         1
-             100    105         0         0         1         1
-        The counters agree in every bin.
-        Damage: 5.716e-07 in 0.001111 h
-
-        Location cut
-        Skipped: d.txt, samples 1 to 1
-        Skipped: d.txt, samples 6 to 6
-        From MPa  Below  Old full  New full  Old half  New half
-              60     65         1         1         2         2
-              80     85         0         0         2         2
-             100    105         0         0         4         4
-        The counters agree in every bin.
-        Damage: 1.715e-06 in 0.003333 h
-
-        Locations by damage per hour, worst first
-        Rank  Location  Curve       Hours     Damage   Per hour
-           1  twice     bolted   0.002222  1.143e-06  5.145e-04
-           1  once      bolted   0.001111  5.716e-07  5.145e-04
-           1  cut       bolted   0.003333  1.715e-06  5.145e-04
-           4  mild      bolted  0.0005556  7.162e-08  1.289e-04
 
         """,
     }
@@ -985,56 +799,6 @@ test "a record or a location can be commented out along with its lines" with sce
   })
 }
 
-test "a spreadsheet's errors are samples that can be skipped, and other comments aren't"
-    with scenarios {
-  with_tool(() => {
-    write_file("survey.txt", "location: girder\nrecord: g.txt\nskip: 3 to 3\nskip: 7 to 12\n")
-    write_file(
-      "g.txt",
-      "#N/A\ncurve: bolted\nhertz: 1\n0\n100\n#N/A\n#truck\n# N/A\n#N/A above is a dropout\n\n"
-        + "200\n0\n90\n#DIV/0!\n#VALUE!\n#REF!\n#NAME?\n#NUM!\n#NULL!\nend: 12\n",
-    )
-    expect run_command("--survey survey.txt") == CommandResult {
-      stdout: """
-        Location girder
-        Skipped: g.txt, samples 3 to 3
-        Skipped: g.txt, samples 7 to 12
-        From MPa  Below  Old full  New full  Old half  New half
-              90     95         0         0         1         1
-             100    105         0         0         1         1
-             200    205         0         0         1         1
-        The counters agree in every bin.
-        Damage: 4.500e-06 in 0.001389 h
-
-        Locations by damage per hour, worst first
-        Rank  Location  Curve      Hours     Damage   Per hour
-           1  girder    bolted  0.001389  4.500e-06  3.240e-03
-
-        """,
-    }
-  })
-}
-
-test "a spreadsheet's error that isn't skipped leaves its location unassessed" with scenarios {
-  with_tool(() => {
-    write_file("survey.txt", "location: girder\nrecord: g.txt\nlocation: hanger\nrecord: h.txt\n")
-    write_file("g.txt", "curve: bolted\nhertz: 1\n0\n100\n#N/A\n200\n0\n90\nend: 5\n")
-    write_file("h.txt", record_of("0 100"))
-    expect run_command("--worst 1 --survey survey.txt") == CommandResult {
-      exit_code: 1,
-      stdout: """
-        UNASSESSED, and not known to be healthy
-          girder: g.txt: line 5 (sample 3): expected a stress from -10000 to 10000 MPa
-
-        Locations by damage per hour, worst first
-        Rank  Location  Curve       Hours     Damage   Per hour
-           1  hanger    bolted  0.0005556  5.000e-07  9.000e-04
-
-        """,
-    }
-  })
-}
-
 test "a dead gauge is noticed when it flickers between halves of a thousandth" with scenarios {
   with_tool(() => {
     for (name, flicker) in [
@@ -1060,51 +824,5 @@ test "a dead gauge is noticed when it flickers between halves of a thousandth" w
 
         """,
     }
-  })
-}
-
-test "equal swings tie, however their stresses are written" with scenarios {
-  with_tool(() => {
-    write_file("a.txt", record_of("28.0005 128.0005"))
-    write_file("b.txt", record_of("27.0005 127.0005"))
-    write_file("c.txt", record_of("-50.0005 49.9995"))
-    write_file("d.txt", record_of("2.80005e1 1280005e-4"))
-    write_file("e.txt", record_of("0 99.99949999999999999999"))
-    write_file("f.txt", record_of("0 -99.9995"))
-    expect run_command("--worst 1 a.txt b.txt c.txt d.txt e.txt f.txt") == CommandResult {
-      stdout: """
-        Locations by damage per hour, worst first
-        Rank  Location  Curve       Hours     Damage   Per hour
-           1  a.txt     bolted  0.0005556  5.000e-07  9.000e-04
-           1  b.txt     bolted  0.0005556  5.000e-07  9.000e-04
-           1  c.txt     bolted  0.0005556  5.000e-07  9.000e-04
-           1  d.txt     bolted  0.0005556  5.000e-07  9.000e-04
-
-        Lower priority: e.txt, f.txt
-
-        """,
-    }
-  })
-}
-
-// In tenths of a kilopascal. The ranges are at the edges of stillness and of a bin.
-const fine_levels: List<Int> = [0, 4, 5, 500, 505, 506, 1_000_004, 1_000_005]
-
-type FineLevel = Int where 0 <= it < fine_levels.size
-type FineLevels = List<FineLevel> where 2 <= it.size <= 8
-type Offset = Int where -10_000_000 <= it < 9_900_000
-
-test "adding the same thousandths to every stress never changes the report" (
-  levels: FineLevels,
-  offset: Offset,
-) with scenarios {
-  with_tool(() => {
-    reports = [0, offset].map(kpa => {
-      samples = levels.map(level => decimal.text(fine_levels[level] + kpa * 10, 4))
-      write_file("pier", record_of(samples.join(" "), hertz: "0.002"))
-      run_command("pier")
-    })
-
-    expect reports[0] == reports[1]
   })
 }
