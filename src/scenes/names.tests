@@ -146,3 +146,25 @@ test "a missing record's path shows the character that can't be seen" with scena
     ]
   })
 }
+
+test "a quotation mark in a name is never escaped" with scenarios {
+  with_tool(() => {
+    var contents = ""
+    for at, name in [`36" girder, north`, `36" girder`, `"A" pier`] {
+      contents.add("location: {name}\nrecord: {at}.txt\n")
+      write_file("{at}.txt", record_of("0 {200 - 20 * at}"))
+    }
+
+    write_file("survey.txt", contents)
+    expect run_command("--worst 1 --survey survey.txt") == CommandResult {
+      stdout: """
+        Locations by damage per hour, worst first
+        Rank  Location             Curve       Hours     Damage   Per hour
+           1  "36" girder, north"  bolted  0.0005556  4.000e-06  7.200e-03
+
+        Lower priority: 36" girder, ""A" pier"
+
+        """,
+    }
+  })
+}

@@ -187,3 +187,33 @@ test "a crash on one piece fails its record, and all the other pieces are counte
       """)
   })
 }
+
+test "each curve gives a damage up to its end, and none past it" with scenarios {
+  with_tool(() => {
+    var names = List<Text>()
+    for (curve, end) in [("plate", 700), ("bolted", 600), ("stiffener", 500), ("coverplate", 400)] {
+      write_file("{curve}.txt", record_of("0 {end}", curve))
+      write_file("{curve}-past.txt", record_of("0 {end}.001", curve))
+      names.push("{curve}.txt {curve}-past.txt")
+    }
+
+    expect run_command("--worst 4 {names.join(" ")}") == CommandResult {
+      exit_code: 1,
+      stdout: """
+        UNASSESSED, and not known to be healthy
+          plate-past.txt: the curve gives an impossible damage, -1, for a range of 700.001 MPa
+          bolted-past.txt: the curve gives an impossible damage, -1, for a range of 600.001 MPa
+          stiffener-past.txt: the curve gives an impossible damage, -1, for a range of 500.001 MPa
+          coverplate-past.txt: the curve gives an impossible damage, -1, for a range of 400.001 MPa
+
+        Locations by damage per hour, worst first
+        Rank  Location        Curve           Hours     Damage   Per hour
+           1  coverplate.txt  coverplate  0.0005556  2.560e-04  4.608e-01
+           2  stiffener.txt   stiffener   0.0005556  1.481e-04  2.667e-01
+           3  bolted.txt      bolted      0.0005556  1.080e-04  1.944e-01
+           4  plate.txt       plate       0.0005556  5.081e-05  9.147e-02
+
+        """,
+    }
+  })
+}

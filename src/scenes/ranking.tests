@@ -159,3 +159,31 @@ test "the whole report agrees with a model that only uses the C module" (bridge:
     }
   })
 }
+
+test "a location that has used more than its whole life is still ranked" with scenarios {
+  with_tool(() => {
+    write_file("h.txt", record_of("0 100"))
+    write_file("spent.txt", record_of("0 400 ".repeat(4000).trim(), curve: "coverplate"))
+    expect run_command("h.txt spent.txt") == CommandResult {
+      stdout: """
+        Gauge h.txt
+        From MPa  Below  Old full  New full  Old half  New half
+             100    105         0         0         1         1
+        The counters agree in every bin.
+        Damage: 5.000e-07 in 0.0005556 h
+
+        Gauge spent.txt
+        From MPa  Below  Old full  New full  Old half  New half
+             400    405         0         0      7999      7999
+        The counters agree in every bin.
+        Damage: 1.024e+00 in 2.222 h
+
+        Locations by damage per hour, worst first
+        Rank  Location   Curve           Hours     Damage   Per hour
+           1  spent.txt  coverplate      2.222  1.024e+00  4.608e-01
+           2  h.txt      bolted      0.0005556  5.000e-07  9.000e-04
+
+        """,
+    }
+  })
+}

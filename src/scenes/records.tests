@@ -128,3 +128,56 @@ test "adding the same thousandths to every stress never changes the report" (
     expect reports[0] == reports[1]
   })
 }
+
+test "an unreadable record has its reason, and no histogram" with scenarios {
+  with_tool(() => {
+    write_file("cut.txt", "curve: bolted\nhertz: 1\n0\n100\n")
+    write_file("count.txt", "curve: bolted\nhertz: 1\n0\n100\nend: 3\n")
+    write_file("more.txt", record_of("0 100") + "0\n")
+    write_file("one.txt", record_of("0"))
+    write_file("cell.txt", record_of("0 #N/A"))
+    write_file("h.txt", record_of("0 100"))
+    expect run_command("missing.txt cut.txt count.txt more.txt one.txt cell.txt h.txt")
+      == CommandResult {
+        exit_code: 1,
+        stdout: """
+          Gauge missing.txt
+          UNASSESSED: can't read "missing.txt": no such file or folder
+
+          Gauge cut.txt
+          UNASSESSED: line 4: the record stops here with no `end:` line, so it may have been cut short
+
+          Gauge count.txt
+          UNASSESSED: line 5: `end:` doesn't give the number of samples above it
+
+          Gauge more.txt
+          UNASSESSED: line 6: the record goes on after `end:`
+
+          Gauge one.txt
+          UNASSESSED: line 4: a record needs at least two samples
+
+          Gauge cell.txt
+          UNASSESSED: line 4: expected a stress from -10000 to 10000 MPa
+
+          Gauge h.txt
+          From MPa  Below  Old full  New full  Old half  New half
+               100    105         0         0         1         1
+          The counters agree in every bin.
+          Damage: 5.000e-07 in 0.0005556 h
+
+          UNASSESSED, and not known to be healthy
+            missing.txt: can't read "missing.txt": no such file or folder
+            cut.txt: line 4: the record stops here with no `end:` line, so it may have been cut short
+            count.txt: line 5: `end:` doesn't give the number of samples above it
+            more.txt: line 6: the record goes on after `end:`
+            one.txt: line 4: a record needs at least two samples
+            cell.txt: line 4: expected a stress from -10000 to 10000 MPa
+
+          Locations by damage per hour, worst first
+          Rank  Location  Curve       Hours     Damage   Per hour
+             1  h.txt     bolted  0.0005556  5.000e-07  9.000e-04
+
+          """,
+      }
+  })
+}

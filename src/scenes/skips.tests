@@ -170,3 +170,43 @@ test "what a skipped sample holds never changes the report" with scenarios {
     expect run_command("--survey survey") == expected
   })
 }
+
+test "a skip's numbers are printed plainly, and a level piece is named by its samples"
+    with scenarios {
+  with_tool(() => {
+    write_file(
+      "survey.txt",
+      """
+        location: deck
+        record: a.txt
+        skip: 003 to 10000000000000000000000000
+        record: b.txt
+        skip: 01 to 01
+        record: c.txt
+
+        """,
+    )
+    write_file("a.txt", record_of("0 100 0"))
+    write_file("b.txt", record_of("NaN 7 7"))
+    write_file("c.txt", record_of("7 7"))
+    expect run_command("--survey survey.txt") == CommandResult {
+      exit_code: 1,
+      stdout: """
+        Location deck
+        Skipped: a.txt, samples 3 to 10000000000000000000000000
+        Skipped: b.txt, samples 1 to 1
+        UNASSESSED: a.txt: a skip goes past the last sample, 3
+        UNASSESSED: b.txt: samples 2 to 3 stay within 0.05 MPa, so the gauge may be dead
+        UNASSESSED: c.txt: the stress never changes, so the gauge may be dead
+
+        UNASSESSED, and not known to be healthy
+          deck: a.txt: a skip goes past the last sample, 3
+          deck: b.txt: samples 2 to 3 stay within 0.05 MPa, so the gauge may be dead
+          deck: c.txt: the stress never changes, so the gauge may be dead
+
+        No location could be ranked.
+
+        """,
+    }
+  })
+}

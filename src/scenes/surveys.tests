@@ -203,3 +203,35 @@ test "a record or a location can be commented out along with its lines" with sce
     }
   })
 }
+
+test "a survey and its records may come from Windows, and from different folders" with scenarios {
+  with_tool(() => {
+    for (path, contents) in [
+      ("logs/may.txt", record_of("0 100 NaN 0 200")),
+      ("bridge/june.txt", record_of("0 100", hertz: "0.5")),
+      (
+        "bridge/survey.txt",
+        "location: girder\nrecord: ../logs/may.txt\nskip: 3 to 3\nrecord: june.txt\n",
+      ),
+    ] {
+      write_file(path, "\u{feff}" + contents.replace("\n", "\r\n"))
+    }
+
+    expect run_command("--survey bridge/survey.txt") == CommandResult {
+      stdout: """
+        Location girder
+        Skipped: ../logs/may.txt, samples 3 to 3
+        From MPa  Below  Old full  New full  Old half  New half
+             100    105         0         0         2         2
+             200    205         0         0         1         1
+        The counters agree in every bin.
+        Damage: 5.000e-06 in 0.002222 h
+
+        Locations by damage per hour, worst first
+        Rank  Location  Curve      Hours     Damage   Per hour
+           1  girder    bolted  0.002222  5.000e-06  2.250e-03
+
+        """,
+    }
+  })
+}
