@@ -147,6 +147,15 @@ fn report_on(locations: [Location], width: BinWidth, worst: LastRank?) -> Text {
 // **The old module is only called where its crash is caught.**
 claim never uses Legacy except [legacy.rainflow, legacy.damage_per_cycle]
 
+// **Files are only opened in the two ways that scenes/opened_files.tests watches.**
+claim never uses files except [
+  settings.read_file,
+  io.reader,
+  io.Reader.each_line,
+  io.Reader.read_line,
+  io.Reader.fill,
+]
+
 fn main() -> u8 {
   // **Every name reaches the report as one location,** and that's all that's printed. **The exit
   // code is 0 just when all were assessed,** whichever report is asked for.
