@@ -1,7 +1,7 @@
 // What the tests of several modules share.
 import big { Integer }
 import ./damage { Damage }
-import ./gauge { Estimate, Gauge }
+import ./assessment { Estimate, Gauge }
 import ./legacy { Legacy }
 import ./location { Location }
 import ./skips { Skip, Skips }

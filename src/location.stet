@@ -1,6 +1,6 @@
 // Works out what the report says about one location, from one record or from a survey's several.
 import io
-import ./gauge { Estimate, Gauge, Reason }
+import ./assessment { Estimate, Gauge, Reason }
 import ./pooling { Charge }
 import ./record { BadRecord, BadSkips, Piece, Record }
 import ./skips { Skips }
@@ -79,7 +79,7 @@ data SoundRecord { curve: Text, charges: List<Charge> }
 spec fn is_charge_for(charge: Charge, recorded: Record, width: BinWidth) -> Bool {
   charge.sample_count == recorded.samples.size
     and charge.sample_rate == recorded.sample_rate
-    and any gauge.assess(_, given, used_width) returned found {
+    and any assessment.assess(_, given, used_width) returned found {
       given == recorded
         and used_width == width
         and found.verdict is :assessed(estimate)
@@ -94,7 +94,7 @@ fn examine_record(entry: Entry, skips: Skips, width: BinWidth, edit tally: Tally
   // **It fails just when the record can't be cut into pieces, or one of them fails.**
   claim succeeds
     == (record.load_pieces returned _
-      and every gauge.assess returned found { found.verdict is :assessed(_) })
+      and every assessment.assess returned found { found.verdict is :assessed(_) })
 
   // **Each piece is charged once, as a record of just those samples.**
   claim if succeeds {
@@ -108,10 +108,10 @@ fn examine_record(entry: Entry, skips: Skips, width: BinWidth, edit tally: Tally
   // Every piece is assessed and goes in the tally, even after one has failed.
   claim entry.path is none
     or record.load_pieces failed
-    or any record.load_pieces returned pieces { gauge.assess.calls.size == pieces.size }
-  claim Tally.add.calls.size == gauge.assess.calls.size
+    or any record.load_pieces returned pieces { assessment.assess.calls.size == pieces.size }
+  claim Tally.add.calls.size == assessment.assess.calls.size
   claim before Tally.add(_, rows, name) {
-    name == entry.name and last gauge.assess returned found and found.rows == rows
+    name == entry.name and last assessment.assess returned found and found.rows == rows
   }
 
   path = entry.path else fail Reason.unreadable(io.Error { path: entry.name, reason: :invalid })
@@ -125,16 +125,16 @@ fn examine_record(entry: Entry, skips: Skips, width: BinWidth, edit tally: Tally
 
   var charges = List<Charge>(), first_reason: Reason? = none
   for at, piece in pieces {
-    invariant gauge.assess.calls.size == at
+    invariant assessment.assess.calls.size == at
     invariant (first_reason is none)
-      == every gauge.assess returned found { found.verdict is :assessed(_) }
+      == every assessment.assess returned found { found.verdict is :assessed(_) }
     invariant if first_reason is none {
       charges.size == at
         and every i in 0..at { is_charge_for(charges[i], pieces[i].recorded, width) }
     }
 
     recorded = piece.recorded
-    assessed = gauge.assess(entry.name, recorded, width)
+    assessed = assessment.assess(entry.name, recorded, width)
     tally.add(assessed.rows, entry.name)
     match assessed.verdict {
       :assessed(estimate) => charges.push(Charge {

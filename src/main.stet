@@ -3,7 +3,7 @@
 import cli
 import io
 import settings
-import ./gauge { Gauge }
+import ./assessment { Gauge }
 import ./legacy { Legacy }
 import ./location { Location }
 import ./report
@@ -49,7 +49,7 @@ spec fn is_one_per_name(gauges: [Gauge], files: [cli.File]) -> Bool {
 spec fn were_examined(gauges: [Gauge], files: [cli.File], width: BinWidth) -> Bool {
   is_one_per_name(gauges, files) and every found in gauges {
     any file in files {
-      found.name == file.text() and any gauge.examine(_, path, used_width) returned examined {
+      found.name == file.text() and any assessment.examine(_, path, used_width) returned examined {
         path == file.path() and used_width == width and identical(examined, found)
       }
     }
@@ -71,7 +71,9 @@ fn examine_all(files: [cli.File], width: BinWidth) -> List<Gauge> {
       first_mention(files, gauges[i - 1].name) < first_mention(files, gauges[i].name)
     }
 
-    if seen.add(file.text()) { gauges.push(gauge.examine(file.text(), file.path(), width)) }
+    if seen.add(file.text()) {
+      gauges.push(assessment.examine(file.text(), file.path(), width))
+    }
   }
 
   gauges

@@ -3,7 +3,7 @@ part proofs/pooling
 
 import big { Integer }
 import ./damage { Damage }
-import ./gauge { Estimate }
+import ./assessment { Estimate }
 import ./units { Millihertz }
 
 // A piece's damage, and how long it took.
@@ -100,7 +100,8 @@ spec fn all_score(per_hour: Int, charges: [Charge]) -> Bool {
 }
 
 // **The same traffic scores the same in several records as in one.** Pieces that are repeats of it
-// each have its damage per hour, by `gauge.repeating_gains_nothing`, and then so has their pool.
+// each have its damage per hour, by `assessment.repeating_gains_nothing`, and then so has their
+// pool.
 pub proof fn pooling_gains_nothing(per_hour: Damage, charges: [Charge], pooled: Estimate) {
   require not charges.is_empty(), all_score(per_hour, charges), is_pool_of(pooled, charges)
   claim pooled.per_hour == per_hour

@@ -1,5 +1,5 @@
 // Orders the assessed locations by damage per hour, worst first.
-import ./gauge { Estimate }
+import ./assessment { Estimate }
 import ./location { Location }
 
 pub data Place { rank: Int, name: Text, estimate: Estimate }

@@ -3,7 +3,7 @@ import printf
 import system
 import unicode
 import ./damage { Damage }
-import ./gauge { Estimate, Reason }
+import ./assessment { Estimate, Reason }
 import ./location { Failure, Location }
 import ./ranking { Place }
 import ./stillness { max_spread_kpa }

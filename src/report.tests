@@ -1,6 +1,6 @@
 import codec
 import system
-import ./gauge { Gauge }
+import ./assessment { Gauge }
 import ./helpers { assessed, dead }
 import ./histogram { Bin, Row }
 
