@@ -1,4 +1,5 @@
-// Takes one gauge's record through both counters and the curves, to a verdict on its location.
+// Takes one unbroken run of samples through both counters and the curves, to a verdict on it.
+// That's a whole record, or a piece of one between skips. location.stet puts these together.
 import glue
 import io
 import ./damage { Damage, Nonsense }
@@ -30,7 +31,7 @@ pub data Estimate { curve: Text, hours: F64, damage: Damage, per_hour: Damage }
 pub type Verdict = assessed(Estimate) | unassessed(Reason)
 
 // There are no rows if the counters had nothing to count, or couldn't both run.
-pub data Gauge { name: Text, rows: List<Row>, verdict: Verdict }
+pub data Assessment { rows: List<Row>, verdict: Verdict }
 
 // Whether the figures are this record's, given the curve's values for the ranges in it.
 spec fn is_estimate_of(
@@ -87,64 +88,24 @@ spec fn applies(reason: Reason, recorded: Record, rows: [Row]) -> Bool {
   }
 }
 
-pub fn examine(take name: Text, path: Path, width: BinWidth) -> Gauge {
-  claim result.name == old name
-
-  // **An unreadable record never passes for a healthy one.**
-  claim if result.verdict is :assessed(_) { record.load returned _ }
-
-  // **The rows and the figures are those of the record in this file.**
-  claim record.load failed or legacy.rainflow failed or any record.load(from) returned recorded {
-    from == path and come_from_counters(result.rows, recorded, width)
-  }
-
-  claim if result.verdict is :assessed(estimate) {
-    any record.load(from) returned recorded {
-      from == path and counters_agree(recorded, width) and comes_from_curve(estimate, recorded)
-    }
-  }
-
-  // **A location that the old module crashed on says so.**
-  claim if legacy.has_crashed() { result.verdict is :unassessed(:old_module_crashed) }
-
-  // **A dead gauge isn't assessed,** and a record that was read is only refused for a true reason.
-  claim record.load.calls.size == 1
-  claim before record.load(from) { from == path }
-  claim record.load failed or any record.load returned recorded {
-    match result.verdict {
-      :assessed(_) => not rainflow.is_level(recorded.samples) and stillness.is_never_still(recorded)
-      :unassessed(reason) => applies(reason, recorded, result.rows)
-    }
-  }
-
-  loaded = record.load(path) catch e {
-    reason: Reason = match e {
-      io.Error(error) => :unreadable(error)
-      BadRecord(bad) => :bad_record(bad)
-    }
-
-    return Gauge { name, rows: [], verdict: :unassessed(reason) }
-  }
-
-  assess(name, loaded, width)
-}
-
-pub fn assess(take name: Text, recorded: Record, width: BinWidth) -> Gauge {
-  claim result.name == old name
-
-  // **Nor does one that the counters disagree on, or whose damage is nonsense.**
+pub fn assess(recorded: Record, width: BinWidth) -> Assessment {
+  // **Nothing is assessed if the counters disagree on it, or its damage is nonsense.**
   claim if result.verdict is :assessed(_) { not result.rows.any(row => row.differs()) }
   claim if result.verdict is :assessed(_) { Legacy.rainflow returned _ and damage.total returned _ }
+
+  // **The rows and the figures are those of these samples.**
   claim legacy.rainflow failed or come_from_counters(result.rows, recorded, width)
   claim if result.verdict is :assessed(estimate) {
     counters_agree(recorded, width) and comes_from_curve(estimate, recorded)
   }
 
+  // **A dead gauge isn't assessed,** and any reason that's given is true.
   claim match result.verdict {
     :assessed(_) => not rainflow.is_level(recorded.samples) and stillness.is_never_still(recorded)
     :unassessed(reason) => applies(reason, recorded, result.rows)
   }
 
+  // **A crash in the old module is always given as the reason.**
   claim if legacy.has_crashed() { result.verdict is :unassessed(:old_module_crashed) }
 
   // The old counter can only fail over this record.
@@ -158,7 +119,7 @@ pub fn assess(take name: Text, recorded: Record, width: BinWidth) -> Gauge {
       Crashed(_) => :old_module_crashed
     }
 
-    return Gauge { name, rows: [], verdict: :unassessed(reason) }
+    return Assessment { rows: [], verdict: :unassessed(reason) }
   }
 
   cycles = rainflow.count(recorded.samples)
@@ -170,7 +131,7 @@ pub fn assess(take name: Text, recorded: Record, width: BinWidth) -> Gauge {
   rows = histogram.compare(old_bins, new_bins)
   proof histogram.no_rows_means_no_cycles(rows, old_bins, recorded.samples, width)
   verdict = judge(recorded, cycles, rows)
-  Gauge { name, rows, verdict }
+  Assessment { rows, verdict }
 }
 
 fn judge(recorded: Record, cycles: Cycles, rows: [Row]) -> Verdict {
@@ -218,8 +179,7 @@ fn hours_in(recorded: Record) -> F64 {
 }
 
 // **Running longer gains nothing.** If one record is another's traffic several times over, the two
-// have exactly the same damage per hour. `examine` claims `is_estimate_of` of each that it
-// assesses.
+// have exactly the same damage per hour. `assess` claims `is_estimate_of` of each that it assesses.
 pub proof fn repeating_gains_nothing(
   short: Record,
   short_estimate: Estimate,

@@ -2,7 +2,7 @@ import ./histogram { Bin }
 import ./units { Stress }
 
 fn verdict_on(samples: [Stress], curve: Str = "bolted", hertz: Int = 1) -> Verdict {
-  assess("g", Record { curve, sample_rate: hertz * 1000, samples }, 100_000).verdict
+  assess(Record { curve, sample_rate: hertz * 1000, samples }, 100_000).verdict
 }
 
 fn damage_per_hour(samples: [Stress], hertz: Int = 1) -> Damage {

@@ -1,7 +1,7 @@
 // What the tests of several modules share.
 import big { Integer }
 import ./damage { Damage }
-import ./assessment { Estimate, Gauge }
+import ./assessment { Assessment, Estimate }
 import ./legacy { Legacy }
 import ./location { Location }
 import ./skips { Skip, Skips }
@@ -15,11 +15,11 @@ pub fn record_of(samples: Str, curve: Str = "bolted", hertz: Str = "1") -> Text 
 
 pub fn assessed(name: Str, per_hour: Damage, hours: Size = 1) -> Location {
   estimate = Estimate { curve: "plate", hours: F64(hours), damage: per_hour * hours, per_hour }
-  location.of_gauge(Gauge { name, rows: [], verdict: :assessed(estimate) })
+  location.of_assessment(name, Assessment { rows: [], verdict: :assessed(estimate) })
 }
 
 pub fn dead(name: Str) -> Location {
-  location.of_gauge(Gauge { name, rows: [], verdict: :unassessed(:never_changes) })
+  location.of_assessment(name, Assessment { rows: [], verdict: :unassessed(:never_changes) })
 }
 
 pub fn skips_of(pairs: [(Int, Int)]) -> Skips {

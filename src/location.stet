@@ -1,6 +1,7 @@
 // Works out what the report says about one location, from one record or from a survey's several.
 import io
-import ./assessment { Estimate, Gauge, Reason }
+import ./assessment { Assessment, Estimate, Reason, assess }
+import ./legacy
 import ./pooling { Charge }
 import ./record { BadRecord, BadSkips, Piece, Record }
 import ./skips { Skips }
@@ -21,19 +22,29 @@ pub type Source = command_line | survey(List<Skipped>)
 
 pub data Location { name: Text, source: Source, lines: List<Line>, verdict: Verdict }
 
-// Whether it says just what was found at the gauge, and names it just where the counters differ.
-pub spec fn Location.is_of(self, examined: Gauge) -> Bool {
-  @name == examined.name
-    and @lines.size == examined.rows.size
-    and (every i, row in examined.rows {
+// It fails with the Reason that the record can't be cut into pieces.
+fn read_pieces(path: Path, skips: Skips) -> List<Piece> {
+  record.load_pieces(path, skips) catch e {
+    fail match e {
+      io.Error(error) => Reason.unreadable(error)
+      BadRecord(bad) => Reason.bad_record(bad)
+      BadSkips(bad) => Reason.bad_skips(bad)
+    }
+  }
+}
+
+// Whether it says just what was found, and names itself just where the counters differ.
+spec fn Location.is_of(self, found: Assessment) -> Bool {
+  @lines.size == found.rows.size
+    and (every i, row in found.rows {
       @lines[i].row == row
         and if row.old_bin == row.new_bin {
           @lines[i].differs_in.is_empty()
         } else {
-          @lines[i].differs_in == [examined.name]
+          @lines[i].differs_in == [@name]
         }
     })
-    and match examined.verdict {
+    and match found.verdict {
       :assessed(estimate) => @verdict is :assessed(same) and identical(same, estimate)
       :unassessed(reason) => @verdict is :unassessed([failure])
         and failure.record_name is none
@@ -41,22 +52,55 @@ pub spec fn Location.is_of(self, examined: Gauge) -> Bool {
     }
 }
 
-// A record on the command line is a location by itself.
-pub fn of_gauge(examined: Gauge) -> Location {
-  claim result.is_of(examined)
+// The verdict for a reason that's the location's own, and not that of one record among several.
+fn unassessed_for(take reason: Reason) -> Verdict {
+  :unassessed([Failure { record_name: none, reason }])
+}
+
+// A location that's just one whole record.
+pub fn of_assessment(name: Str, found: Assessment) -> Location {
+  claim result.name == name and result.is_of(found)
 
   Location {
-    name: examined.name,
+    name,
     source: :command_line,
-    lines: examined.rows.map(row => Line {
-      row,
-      differs_in: if row.differs() { [examined.name] } else { [] },
-    }),
-    verdict: match examined.verdict {
+    lines: found.rows.map(row => Line { row, differs_in: if row.differs() { [name] } else { [] } }),
+    verdict: match found.verdict {
       :assessed(estimate) => :assessed(estimate)
-      :unassessed(reason) => :unassessed([Failure { record_name: none, reason }])
+      :unassessed(reason) => unassessed_for(reason)
     },
   }
+}
+
+// A file on the command line is a location by itself. It has no skips, so it's all one piece.
+pub fn of_file(name: Str, path: Path, width: BinWidth) -> Location {
+  claim result.name == name
+
+  // This file is read once, with nothing left out.
+  claim record.load_pieces.calls.size == 1
+  claim before record.load_pieces(from, skips) { from == path and skips.merged.is_empty() }
+
+  // **An unreadable record never passes for a healthy one.**
+  claim if result.verdict is :assessed(_) { record.load_pieces returned _ }
+
+  // **The lines and the verdict are those of the record in this file,** so all that `assess` claims
+  // holds of the location.
+  claim record.load_pieces failed or any record.load_pieces returned pieces {
+    assess.calls.size == 1 and any assess(given, used_width) returned found {
+      given == pieces[0].recorded and used_width == width and result.is_of(found)
+    }
+  }
+
+  // **A location that the old module crashed on says so.**
+  claim if legacy.has_crashed() {
+    result.verdict is :unassessed([failure]) and failure.reason is :old_module_crashed
+  }
+
+  pieces = read_pieces(path, Skips([])) catch reason {
+    return Location { name, source: :command_line, lines: [], verdict: unassessed_for(reason) }
+  }
+
+  of_assessment(name, assess(pieces[0].recorded, width))
 }
 
 // Turns a piece's reason into its record's, which numbers samples from the record's start.
@@ -79,7 +123,7 @@ data SoundRecord { curve: Text, charges: List<Charge> }
 spec fn is_charge_for(charge: Charge, recorded: Record, width: BinWidth) -> Bool {
   charge.sample_count == recorded.samples.size
     and charge.sample_rate == recorded.sample_rate
-    and any assessment.assess(_, given, used_width) returned found {
+    and any assess(given, used_width) returned found {
       given == recorded
         and used_width == width
         and found.verdict is :assessed(estimate)
@@ -94,7 +138,7 @@ fn examine_record(entry: Entry, skips: Skips, width: BinWidth, edit tally: Tally
   // **It fails just when the record can't be cut into pieces, or one of them fails.**
   claim succeeds
     == (record.load_pieces returned _
-      and every assessment.assess returned found { found.verdict is :assessed(_) })
+      and every assess returned found { found.verdict is :assessed(_) })
 
   // **Each piece is charged once, as a record of just those samples.**
   claim if succeeds {
@@ -108,33 +152,27 @@ fn examine_record(entry: Entry, skips: Skips, width: BinWidth, edit tally: Tally
   // Every piece is assessed and goes in the tally, even after one has failed.
   claim entry.path is none
     or record.load_pieces failed
-    or any record.load_pieces returned pieces { assessment.assess.calls.size == pieces.size }
-  claim Tally.add.calls.size == assessment.assess.calls.size
+    or any record.load_pieces returned pieces { assess.calls.size == pieces.size }
+  claim Tally.add.calls.size == assess.calls.size
   claim before Tally.add(_, rows, name) {
-    name == entry.name and last assessment.assess returned found and found.rows == rows
+    name == entry.name and last assess returned found and found.rows == rows
   }
 
   path = entry.path else fail Reason.unreadable(io.Error { path: entry.name, reason: :invalid })
-  pieces = record.load_pieces(path, skips) catch e {
-    fail match e {
-      io.Error(error) => Reason.unreadable(error)
-      BadRecord(bad) => Reason.bad_record(bad)
-      BadSkips(bad) => Reason.bad_skips(bad)
-    }
-  }
+  pieces = read_pieces(path, skips)
 
   var charges = List<Charge>(), first_reason: Reason? = none
   for at, piece in pieces {
-    invariant assessment.assess.calls.size == at
+    invariant assess.calls.size == at
     invariant (first_reason is none)
-      == every assessment.assess returned found { found.verdict is :assessed(_) }
+      == every assess returned found { found.verdict is :assessed(_) }
     invariant if first_reason is none {
       charges.size == at
         and every i in 0..at { is_charge_for(charges[i], pieces[i].recorded, width) }
     }
 
     recorded = piece.recorded
-    assessed = assessment.assess(entry.name, recorded, width)
+    assessed = assess(recorded, width)
     tally.add(assessed.rows, entry.name)
     match assessed.verdict {
       :assessed(estimate) => charges.push(Charge {
@@ -162,8 +200,8 @@ spec fn curves_differ() -> Bool {
   }
 }
 
-// Only one record's samples are in memory at a time.
-pub fn examine(plan: Plan, width: BinWidth) -> Location {
+// A survey's location pools all its records. Only one record's samples are in memory at a time.
+pub fn of_plan(plan: Plan, width: BinWidth) -> Location {
   claim result.name == plan.name
 
   // Each record is examined once, in order, with its own skips.
@@ -223,7 +261,7 @@ pub fn examine(plan: Plan, width: BinWidth) -> Location {
   } else if curve is some(name) {
     :assessed(pooling.estimate(name, charges))
   } else {
-    :unassessed([Failure { record_name: none, reason: :no_records }])
+    unassessed_for(:no_records)
   }
 
   Location { name: plan.name, source: :survey(skipped), lines: tally.lines(), verdict }

@@ -114,7 +114,7 @@ test "a location's histogram, failures and figures agree with the model's" (visi
   }
 
   entries = List.filled_by(visits.size, at => visits[at].save("{at}"))
-  found = examine(Plan { name: "deck", entries }, 100_000)
+  found = of_plan(Plan { name: "deck", entries }, 100_000)
 
   expect found.lines.map(line => line.row.new_bin) == model.bins.filter(bin => bin != Bin {})
   for line in found.lines {

@@ -3,7 +3,6 @@
 import cli
 import io
 import settings
-import ./assessment { Gauge }
 import ./legacy { Legacy }
 import ./location { Location }
 import ./report
@@ -37,61 +36,47 @@ spec fn first_mention(files: [cli.File], name: Str) -> Int {
   files.find_where(file => file.text() == name) else files.size
 }
 
-// Whether there's exactly one gauge for each name, in the order that they're first given.
-spec fn is_one_per_name(gauges: [Gauge], files: [cli.File]) -> Bool {
-  (every file in files { gauges.count(examined => examined.name == file.text()) == 1 })
-    and every i in 1..gauges.size {
-      first_mention(files, gauges[i - 1].name) < first_mention(files, gauges[i].name)
+// Whether there's exactly one location for each name, in the order that they're first given.
+spec fn is_one_per_name(locations: [Location], files: [cli.File]) -> Bool {
+  (every file in files { locations.count(found => found.name == file.text()) == 1 })
+    and every i in 1..locations.size {
+      first_mention(files, locations[i - 1].name) < first_mention(files, locations[i].name)
     }
 }
 
 // Whether each of them is also what was found in a file of that name.
-spec fn were_examined(gauges: [Gauge], files: [cli.File], width: BinWidth) -> Bool {
-  is_one_per_name(gauges, files) and every found in gauges {
+spec fn are_of_files(locations: [Location], files: [cli.File], width: BinWidth) -> Bool {
+  is_one_per_name(locations, files) and every found in locations {
     any file in files {
-      found.name == file.text() and any assessment.examine(_, path, used_width) returned examined {
+      found.name == file.text() and any location.of_file(_, path, used_width) returned examined {
         path == file.path() and used_width == width and identical(examined, found)
       }
     }
   }
 }
 
-fn examine_all(files: [cli.File], width: BinWidth) -> List<Gauge> {
-  claim were_examined(result, files, width)
+// A name that's given again is ignored.
+fn locations_of_files(files: [cli.File], width: BinWidth) -> List<Location> {
+  claim are_of_files(result, files, width)
 
-  var gauges = List<Gauge>(), seen = Set<Text>()
+  var locations = List<Location>(), seen = Set<Text>()
   for at, file in files {
     invariant every name: Text { seen.has(name) == (first_mention(files, name) < at) }
     invariant every name: Text {
-      gauges.count(examined => examined.name == name) == Int(seen.has(name))
+      locations.count(found => found.name == name) == Int(seen.has(name))
     }
 
-    invariant every found in gauges { first_mention(files, found.name) < at }
-    invariant every i in 1..gauges.size {
-      first_mention(files, gauges[i - 1].name) < first_mention(files, gauges[i].name)
+    invariant every found in locations { first_mention(files, found.name) < at }
+    invariant every i in 1..locations.size {
+      first_mention(files, locations[i - 1].name) < first_mention(files, locations[i].name)
     }
 
     if seen.add(file.text()) {
-      gauges.push(assessment.examine(file.text(), file.path(), width))
+      locations.push(location.of_file(file.text(), file.path(), width))
     }
   }
 
-  gauges
-}
-
-// Whether the locations say what was found in the files, with one for each name.
-spec fn are_of_files(locations: [Location], files: [cli.File], width: BinWidth) -> Bool {
-  any examine_all returned gauges {
-    were_examined(gauges, files, width)
-      and locations.size == gauges.size
-      and every i, examined in gauges { locations[i].is_of(examined) }
-  }
-}
-
-fn examine_files(files: [cli.File], width: BinWidth) -> List<Location> {
-  claim are_of_files(result, files, width)
-
-  examine_all(files, width).map(examined => location.of_gauge(examined))
+  locations
 }
 
 fn load_survey() -> List<Plan> {
@@ -108,16 +93,16 @@ fn load_survey() -> List<Plan> {
 // Whether there's one location for each in the survey, in its order.
 spec fn are_of_plans(locations: [Location], plans: [Plan], width: BinWidth) -> Bool {
   locations.size == plans.size and every i, plan in plans {
-    any location.examine(given, used_width) returned found {
+    any location.of_plan(given, used_width) returned found {
       identical(given, plan) and used_width == width and identical(found, locations[i])
     }
   }
 }
 
-fn examine_survey(plans: [Plan], width: BinWidth) -> List<Location> {
+fn locations_of_plans(plans: [Plan], width: BinWidth) -> List<Location> {
   claim are_of_plans(result, plans, width)
 
-  plans.map(plan => location.examine(plan, width))
+  plans.map(plan => location.of_plan(plan, width))
 }
 
 // Whether the text is the report that was asked for, of these locations.
@@ -192,9 +177,9 @@ fn main() -> u8 {
       }
     }
 
-    examine_survey(plans, width)
+    locations_of_plans(plans, width)
   } else {
-    examine_files(options.records, width)
+    locations_of_files(options.records, width)
   }
 
   io.write_stdout(report_on(locations, width, options.worst)) catch e {

@@ -191,8 +191,3 @@ pub fn load_pieces(path: Path, take skips: Skips) -> List<Piece> {
   reader.each_line(max_line_bytes, line => parser.add_line(line))
   parser.finish()
 }
-
-pub fn load(path: Path) -> Record {
-  var pieces = load_pieces(path, Skips([])) catch BadSkips(_) { panic("there are no skips") }
-  pieces.remove(0).recorded
-}

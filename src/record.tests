@@ -11,6 +11,8 @@ fn pieces_in(contents: [u8], pairs: [(Int, Int)]) -> List<Piece> {
 
 fn parse(contents: [u8]) -> Record { pieces_in(contents, [])[0].recorded }
 
+fn load(path: Path) -> Record { load_pieces(path, Skips([]))[0].recorded }
+
 fn with_sample(sample: Str) -> Text { "curve: plate\nhertz: 1\n0\n{sample}\nend: 2" }
 
 const whole = "# Girder 2\ncurve: plate\nhertz: 62.5\n\n 12.5 \n# Rain began.\n-3\n1e2\nend: 3"

@@ -1,6 +1,6 @@
 import codec
 import system
-import ./assessment { Gauge }
+import ./assessment { Assessment }
 import ./helpers { assessed, dead }
 import ./histogram { Bin, Row }
 
@@ -9,10 +9,16 @@ import ./histogram { Bin, Row }
 fn lines_naming(file_name: [u8]) -> List<Text> {
   name = system.decode_file_name(file_name)
   estimate = Estimate { curve: "plate", hours: 1.0, damage: 0, per_hour: 0 }
-  ranked = whole([location.of_gauge(Gauge { name, rows: [], verdict: :assessed(estimate) })], 1)
+  ranked =
+    whole([location.of_assessment(name, Assessment { rows: [], verdict: :assessed(estimate) })], 1)
   row = Row { index: 0, old_bin: Bin { half: 1 }, new_bin: Bin {} }
   refused = whole(
-    [location.of_gauge(Gauge { name, rows: [row], verdict: :unassessed(:counters_disagree) })],
+    [
+      location.of_assessment(name, Assessment {
+        rows: [row],
+        verdict: :unassessed(:counters_disagree),
+      }),
+    ],
     1,
   )
 
@@ -73,7 +79,8 @@ test "the short report shows the bins in which the counters differ, and no other
     Row { index: 1, old_bin: Bin { half: 3 }, new_bin: Bin { half: 3 } },
     Row { index: 2, old_bin: Bin { half: 2 }, new_bin: Bin { half: 1 } },
   ]
-  pier = location.of_gauge(Gauge { name: "pier", rows, verdict: :unassessed(:counters_disagree) })
+  pier =
+    location.of_assessment("pier", Assessment { rows, verdict: :unassessed(:counters_disagree) })
   expect short([assessed("deck", 0), pier], 50_000, 1).starts_with("""
     Gauge pier
     From MPa  Below  Old full  New full  Old half  New half
