@@ -1,19 +1,17 @@
 // Takes one unbroken run of samples through both counters and the curves, to a verdict on it.
 // That's a whole record, or a piece of one between skips. location.stet puts these together.
 import glue
-import io
 import ./damage { Damage, Nonsense }
 import ./histogram { Row }
 import ./legacy { Crashed, Legacy, UnknownCurve }
 import ./rainflow { Cycles }
-import ./record { BadRecord, BadSkips, Record }
+import ./record { Record }
 import ./stillness { Stretch }
 import ./swings
 import ./units { BinWidth, Range }
 
-pub type Reason =
-  | unreadable(io.Error)
-  | bad_record(BadRecord)
+// Why samples that were read can't be assessed.
+pub type Fault =
   | old_counter_failed(message: Text)
   | old_module_crashed
   | counters_disagree
@@ -21,17 +19,15 @@ pub type Reason =
   | still(Stretch)
   | unknown_curve(name: Text)
   | nonsense(Nonsense)
-  | bad_skips(BadSkips)  // This and the rest only come from a survey.
-  | other_curve(name: Text, first: Text)
-  | no_records
 
 pub data Estimate { curve: Text, hours: F64, damage: Damage, per_hour: Damage }
 
-// An unassessed location has no damage figure, so nothing can mistake it for a low one.
-pub type Verdict = assessed(Estimate) | unassessed(Reason)
+// What's unassessed has no damage figure, so nothing can mistake it for a low one. It says why
+// instead: a piece has one Fault, and a location may have a failure for each of its records.
+pub type Verdict<Why> = assessed(Estimate) | unassessed(Why)
 
 // There are no rows if the counters had nothing to count, or couldn't both run.
-pub data Assessment { rows: List<Row>, verdict: Verdict }
+pub data Assessment { rows: List<Row>, verdict: Verdict<Fault> }
 
 // Whether the figures are this record's, given the curve's values for the ranges in it.
 spec fn is_estimate_of(
@@ -73,10 +69,9 @@ spec fn counters_agree(recorded: Record, width: BinWidth) -> Bool {
   }
 }
 
-// Whether the reason really applies, to a record that has been read.
-spec fn applies(reason: Reason, recorded: Record, rows: [Row]) -> Bool {
-  match reason {
-    :unreadable(_) | :bad_record(_) | :bad_skips(_) | :other_curve(_, _) | :no_records => false
+// Whether the samples really have this fault.
+spec fn applies(fault: Fault, recorded: Record, rows: [Row]) -> Bool {
+  match fault {
     :old_counter_failed(_) => Legacy.rainflow failed
     :old_module_crashed =>
       legacy.rainflow failed Crashed(_) or legacy.damage_per_cycle failed Crashed(_)
@@ -99,13 +94,13 @@ pub fn assess(recorded: Record, width: BinWidth) -> Assessment {
     counters_agree(recorded, width) and comes_from_curve(estimate, recorded)
   }
 
-  // **A dead gauge isn't assessed,** and any reason that's given is true.
+  // **A dead gauge isn't assessed,** and any fault that's given is true.
   claim match result.verdict {
     :assessed(_) => not rainflow.is_level(recorded.samples) and stillness.is_never_still(recorded)
-    :unassessed(reason) => applies(reason, recorded, result.rows)
+    :unassessed(fault) => applies(fault, recorded, result.rows)
   }
 
-  // **A crash in the old module is always given as the reason.**
+  // **A crash in the old module is always given as the fault.**
   claim if legacy.has_crashed() { result.verdict is :unassessed(:old_module_crashed) }
 
   // The old counter can only fail over this record.
@@ -114,12 +109,12 @@ pub fn assess(recorded: Record, width: BinWidth) -> Assessment {
   }
 
   old_bins = legacy.rainflow(recorded.samples, width) catch e {
-    reason: Reason = match e {
+    fault: Fault = match e {
       glue.LibraryError(error) => :old_counter_failed(error.message)
       Crashed(_) => :old_module_crashed
     }
 
-    return Assessment { rows: [], verdict: :unassessed(reason) }
+    return Assessment { rows: [], verdict: :unassessed(fault) }
   }
 
   cycles = rainflow.count(recorded.samples)
@@ -134,7 +129,7 @@ pub fn assess(recorded: Record, width: BinWidth) -> Assessment {
   Assessment { rows, verdict }
 }
 
-fn judge(recorded: Record, cycles: Cycles, rows: [Row]) -> Verdict {
+fn judge(recorded: Record, cycles: Cycles, rows: [Row]) -> Verdict<Fault> {
   proved require swings.reduces_to(recorded.samples, cycles.full, cycles.leftover)
   proved require not cycles.full.has(0)
   proved require rows.any(row => row.differs())
@@ -143,7 +138,7 @@ fn judge(recorded: Record, cycles: Cycles, rows: [Row]) -> Verdict {
     :assessed(_) => not rows.any(row => row.differs())
       and not rainflow.is_level(recorded.samples)
       and stillness.is_never_still(recorded)
-    :unassessed(reason) => applies(reason, recorded, rows)
+    :unassessed(fault) => applies(fault, recorded, rows)
   }
 
   claim if result is :assessed(estimate) { comes_from_curve(estimate, recorded) }

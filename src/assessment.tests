@@ -1,7 +1,7 @@
 import ./histogram { Bin }
 import ./units { Stress }
 
-fn verdict_on(samples: [Stress], curve: Str = "bolted", hertz: Int = 1) -> Verdict {
+fn verdict_on(samples: [Stress], curve: Str = "bolted", hertz: Int = 1) -> Verdict<Fault> {
   assess(Record { curve, sample_rate: hertz * 1000, samples }, 100_000).verdict
 }
 

@@ -1,6 +1,6 @@
 // Works out what the report says about one location, from one record or from a survey's several.
 import io
-import ./assessment { Assessment, Estimate, Reason, assess }
+import ./assessment { Assessment, Fault, Verdict, assess }
 import ./legacy
 import ./pooling { Charge }
 import ./record { BadRecord, BadSkips, Piece, Record }
@@ -10,17 +10,23 @@ import ./survey { Entry, Plan }
 import ./tally { Line, Tally }
 import ./units { BinWidth }
 
+// Why a location is unassessed. All but the last are about one of its records.
+pub type Reason =
+  | unreadable(io.Error)
+  | bad_record(BadRecord)
+  | bad_skips(BadSkips)
+  | bad_piece(Fault)
+  | other_curve(name: Text, first: Text)
+  | no_records
+
 // It names the record that failed, if the location is more than that record.
 pub data Failure { record_name: Text?, reason: Reason }
 pub type Failures = List<Failure> where it.size > 0
 
-// An unassessed location has no damage figure, so nothing can mistake it for a low one.
-pub type Verdict = assessed(Estimate) | unassessed(Failures)
-
 pub data Skipped { record_name: Text, skips: Skips }
 pub type Source = command_line | survey(List<Skipped>)
 
-pub data Location { name: Text, source: Source, lines: List<Line>, verdict: Verdict }
+pub data Location { name: Text, source: Source, lines: List<Line>, verdict: Verdict<Failures> }
 
 // It fails with the Reason that the record can't be cut into pieces.
 fn read_pieces(path: Path, skips: Skips) -> List<Piece> {
@@ -46,14 +52,15 @@ spec fn Location.is_of(self, found: Assessment) -> Bool {
     })
     and match found.verdict {
       :assessed(estimate) => @verdict is :assessed(same) and identical(same, estimate)
-      :unassessed(reason) => @verdict is :unassessed([failure])
+      :unassessed(fault) => @verdict is :unassessed([failure])
         and failure.record_name is none
-        and identical(failure.reason, reason)
+        and failure.reason is :bad_piece(same)
+        and identical(same, fault)
     }
 }
 
 // The verdict for a reason that's the location's own, and not that of one record among several.
-fn unassessed_for(take reason: Reason) -> Verdict {
+fn unassessed_for(take reason: Reason) -> Verdict<Failures> {
   :unassessed([Failure { record_name: none, reason }])
 }
 
@@ -67,7 +74,7 @@ pub fn of_assessment(name: Str, found: Assessment) -> Location {
     lines: found.rows.map(row => Line { row, differs_in: if row.differs() { [name] } else { [] } }),
     verdict: match found.verdict {
       :assessed(estimate) => :assessed(estimate)
-      :unassessed(reason) => unassessed_for(reason)
+      :unassessed(fault) => unassessed_for(:bad_piece(fault))
     },
   }
 }
@@ -93,7 +100,7 @@ pub fn of_file(name: Str, path: Path, width: BinWidth) -> Location {
 
   // **A location that the old module crashed on says so.**
   claim if legacy.has_crashed() {
-    result.verdict is :unassessed([failure]) and failure.reason is :old_module_crashed
+    result.verdict is :unassessed([failure]) and failure.reason is :bad_piece(:old_module_crashed)
   }
 
   pieces = read_pieces(path, Skips([])) catch reason {
@@ -103,18 +110,18 @@ pub fn of_file(name: Str, path: Path, width: BinWidth) -> Location {
   of_assessment(name, assess(pieces[0].recorded, width))
 }
 
-// Turns a piece's reason into its record's, which numbers samples from the record's start.
-fn reason_in_record(reason: Reason, piece: Piece, skips: Skips) -> Reason {
-  stretch = match reason {
-    :still(found) => found
-    :never_changes if not skips.merged.is_empty() => Stretch {
-      start: 0,
-      end: piece.recorded.samples.size,
-    }
-    else => return reason
-  }
+// Restates a piece's fault so that it's true of the whole record.
+fn fault_in_record(fault: Fault, piece: Piece, skips: Skips) -> Fault {
+  match fault {
+    // The report numbers samples from the record's start, as skips do.
+    :still(stretch) =>
+      :still(Stretch { start: piece.offset + stretch.start, end: piece.offset + stretch.end })
 
-  :still(Stretch { start: piece.offset + stretch.start, end: piece.offset + stretch.end })
+    // The stress may change elsewhere in a record that has skips, so say which samples are level.
+    :never_changes if not skips.merged.is_empty() =>
+      :still(Stretch { start: piece.offset, end: piece.offset + piece.recorded.samples.size })
+    else => fault
+  }
 }
 
 data SoundRecord { curve: Text, charges: List<Charge> }
@@ -161,12 +168,11 @@ fn examine_record(entry: Entry, skips: Skips, width: BinWidth, edit tally: Tally
   path = entry.path else fail Reason.unreadable(io.Error { path: entry.name, reason: :invalid })
   pieces = read_pieces(path, skips)
 
-  var charges = List<Charge>(), first_reason: Reason? = none
+  var charges = List<Charge>(), first_fault: Fault? = none
   for at, piece in pieces {
     invariant assess.calls.size == at
-    invariant (first_reason is none)
-      == every assess returned found { found.verdict is :assessed(_) }
-    invariant if first_reason is none {
+    invariant (first_fault is none) == every assess returned found { found.verdict is :assessed(_) }
+    invariant if first_fault is none {
       charges.size == at
         and every i in 0..at { is_charge_for(charges[i], pieces[i].recorded, width) }
     }
@@ -180,13 +186,13 @@ fn examine_record(entry: Entry, skips: Skips, width: BinWidth, edit tally: Tally
         sample_count: recorded.samples.size,
         sample_rate: recorded.sample_rate,
       })
-      :unassessed(reason) => if first_reason is none {
-        first_reason = reason_in_record(reason, piece, skips)
+      :unassessed(fault) => if first_fault is none {
+        first_fault = fault_in_record(fault, piece, skips)
       }
     }
   }
 
-  if first_reason is some(reason) { fail reason }
+  if first_fault is some(fault) { fail Reason.bad_piece(fault) }
   SoundRecord { curve: pieces[0].recorded.curve, charges }
 }
 
@@ -256,7 +262,7 @@ pub fn of_plan(plan: Plan, width: BinWidth) -> Location {
     }
   }
 
-  verdict: Verdict = if not failures.is_empty() {
+  verdict: Verdict<Failures> = if not failures.is_empty() {
     :unassessed(failures)
   } else if curve is some(name) {
     :assessed(pooling.estimate(name, charges))

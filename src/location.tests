@@ -89,9 +89,9 @@ fn Model.add(edit self, visit: Visit) -> Text? {
 fn in_short(reason: Reason) -> Text {
   match reason {
     :unreadable(_) | :bad_record(_) => "unreadable"
-    :still(stretch) => "still {stretch.start + 1} to {stretch.end}"
-    :never_changes => "level"
-    :nonsense(_) => "nonsense"
+    :bad_piece(:still(stretch)) => "still {stretch.start + 1} to {stretch.end}"
+    :bad_piece(:never_changes) => "level"
+    :bad_piece(:nonsense(_)) => "nonsense"
     :other_curve(name, first) => "{name}, not {first}"
     :no_records => "no records"
     else => panic("no visit fails in that way")

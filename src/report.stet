@@ -3,8 +3,8 @@ import printf
 import system
 import unicode
 import ./damage { Damage }
-import ./assessment { Estimate, Reason }
-import ./location { Failure, Location }
+import ./assessment { Estimate, Fault }
+import ./location { Failure, Location, Reason }
 import ./ranking { Place }
 import ./stillness { max_spread_kpa }
 import ./tally { Line }
@@ -51,12 +51,8 @@ fn label(name: Str) -> Text {
   escape_unseen("\"{escaped}\"")
 }
 
-fn explain(reason: Reason, numbers_samples: Bool) -> Text {
-  printf.replace_control_chars(match reason {
-    :unreadable(error) => escape_unseen("can't read {error}")
-    :bad_record(bad) if numbers_samples and bad.sample_number is some(number) =>
-      "line {bad.line_number} (sample {number}): {bad.problem.message}"
-    :bad_record(bad) => "line {bad.line_number}: {bad.problem.message}"
+fn explain_fault(fault: Fault) -> Text {
+  match fault {
     :old_counter_failed(message) => "the old counter failed: {message}"
     :old_module_crashed => "the old module crashed"
     :counters_disagree => "the old and new counters disagree"
@@ -69,8 +65,18 @@ fn explain(reason: Reason, numbers_samples: Bool) -> Text {
       "the curve gives an impossible damage, {value}, for a range of {mpa(range)} MPa"
     :nonsense(:less_than_smaller_range(range, value)) =>
       "the curve gives less damage, {value}, for {mpa(range)} MPa than for a smaller range"
+  }
+}
+
+fn explain(reason: Reason, numbers_samples: Bool) -> Text {
+  printf.replace_control_chars(match reason {
+    :unreadable(error) => escape_unseen("can't read {error}")
+    :bad_record(bad) if numbers_samples and bad.sample_number is some(number) =>
+      "line {bad.line_number} (sample {number}): {bad.problem.message}"
+    :bad_record(bad) => "line {bad.line_number}: {bad.problem.message}"
     :bad_skips(:go_past(last_sample)) => "a skip goes past the last sample, {last_sample}"
     :bad_skips(:leave_nothing) => "every sample is skipped"
+    :bad_piece(fault) => explain_fault(fault)
     :other_curve(name, first) => "its curve is \"{name}\", not \"{first}\""
     :no_records => "there are no records"
   })
