@@ -1,102 +1,20 @@
-// Puts the findings into words and tables. Names may hold anything, so each is made safe to show.
+// Lays out the full report and the short one. reasons.stet words why a location is unassessed.
 import printf
-import system
 import unicode
 import ./damage { Damage }
-import ./assessment { Estimate, Fault }
-import ./location { Failure, Location, Reason }
+import ./assessment { Estimate }
+import ./location { Failure, Location }
+import ./quoting { label, name_list }
 import ./ranking { Place }
-import ./stillness { max_spread_kpa }
+import ./reasons { describe }
 import ./tally { Line }
-import ./units { BinWidth, Thousandths }
-
-fn mpa(kpa: Int) -> Text { Thousandths.units(kpa).text().without_trailing_zeros() }
+import ./units { BinWidth, mpa }
 
 fn scientific(value: F64) -> Text { printf.format_double(value, 'e', 3) }
 
 fn lives(amount: Damage) -> Text { scientific(damage.in_lives(amount)) }
 
 fn hours(estimate: Estimate) -> Text { printf.format_double(estimate.hours, 'g', 4) }
-
-// Whether it would pass for a plain space, or for nothing at all.
-fn is_unseen(c: Char) -> Bool {
-  (c.is_space() and c != ' ') or unicode.category(c) is :format
-}
-
-fn escape_unseen(text: Str) -> Text {
-  var escaped = ""
-  for c in text.chars {
-    if is_unseen(c) {
-      for byte in "{c}".bytes { escaped.add("\\x{byte.hex(2)}") }
-    } else {
-      escaped.push_char(c)
-    }
-  }
-
-  escaped
-}
-
-// A location's or record's name as it's printed. One that wouldn't show as it is, or would read as
-// two in a list, goes in quotes, with escapes, so that different names stay different.
-fn label(name: Str) -> Text {
-  is_plain = name == name.trim()
-    and not name.starts_with("\"")
-    and not name.contains(", ")
-    and not name.chars.any(c => c.is_unsafe_to_print() or is_unseen(c))
-  if is_plain { return name }
-
-  // unquoted_line escapes what's unsafe, but not these two. quoted_line would cut a long name
-  // short.
-  escaped = system.unquoted_line(name.replace(`\`, `\\`).replace("\t", `\x09`))
-  escape_unseen("\"{escaped}\"")
-}
-
-fn explain_fault(fault: Fault) -> Text {
-  match fault {
-    :old_counter_failed(message) => "the old counter failed: {message}"
-    :old_module_crashed => "the old module crashed"
-    :counters_disagree => "the old and new counters disagree"
-    :never_changes => "the stress never changes, so the gauge may be dead"
-    :still(stretch) =>
-      "samples {stretch.start + 1} to {stretch.end} stay within {mpa(max_spread_kpa)} MPa, "
-        + "so the gauge may be dead"
-    :unknown_curve(name) => "there's no curve named \"{name}\""
-    :nonsense(:impossible(range, value)) =>
-      "the curve gives an impossible damage, {value}, for a range of {mpa(range)} MPa"
-    :nonsense(:less_than_smaller_range(range, value)) =>
-      "the curve gives less damage, {value}, for {mpa(range)} MPa than for a smaller range"
-  }
-}
-
-fn explain(reason: Reason, numbers_samples: Bool) -> Text {
-  printf.replace_control_chars(match reason {
-    :unreadable(error) => escape_unseen("can't read {error}")
-    :bad_record(bad) if numbers_samples and bad.sample_number is some(number) =>
-      "line {bad.line_number} (sample {number}): {bad.problem.message}"
-    :bad_record(bad) => "line {bad.line_number}: {bad.problem.message}"
-    :bad_skips(:go_past(last_sample)) => "a skip goes past the last sample, {last_sample}"
-    :bad_skips(:leave_nothing) => "every sample is skipped"
-    :bad_piece(fault) => explain_fault(fault)
-    :other_curve(name, first) => "its curve is \"{name}\", not \"{first}\""
-    :no_records => "there are no records"
-  })
-}
-
-// A survey's record is named, and its bad sample is numbered so that it can be skipped.
-fn describe(failure: Failure) -> Text {
-  if failure.record_name is some(name) {
-    "{label(name)}: {explain(failure.reason, numbers_samples: true)}"
-  } else {
-    explain(failure.reason, numbers_samples: false)
-  }
-}
-
-fn name_list(names: [Text]) -> Text {
-  claim every name in names { result.contains(label(name)) }
-  claim if names is [only] { result == label(only) }
-
-  names.map(name => label(name)).join(", ")
-}
 
 // Whether the cells have both counters' counts, and name just the records in which they differ.
 spec fn is_line_for(cells: [Text], line: Line) -> Bool {

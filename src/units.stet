@@ -17,3 +17,6 @@ pub type Millihertz = Int where 1 <= it <= 100_000_000
 
 // MPa or hertz as people write them. Its units are then kilopascals or millihertz.
 pub type Thousandths = Decimal(3)
+
+// Writes kilopascals as MPa, so 2500 is "2.5".
+pub fn mpa(kpa: Int) -> Text { Thousandths.units(kpa).text().without_trailing_zeros() }
