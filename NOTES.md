@@ -59,3 +59,4 @@
 ### Names
 - The path after a reason's `can't read` has its spaces and format characters escaped as a name's
   are. A curve's name doesn't, and nor do the messages on standard error.
+- If a name that's quoted begins with `{"`, that brace is printed as `\x7b`.
