@@ -120,20 +120,20 @@ fn unassessed_lines(name: Str, failures: [Failure]) -> Text {
   lines
 }
 
-fn unassessed_list(locations: [Location]) -> Text {
-  claim every examined in locations {
+spec fn lists_every_failure(text: [u8], locations: [Location]) -> Bool {
+  every examined in locations {
     if examined.verdict is :unassessed(failures) {
-      every failure in failures { result.contains(unassessed_line(examined.name, failure)) }
+      every failure in failures { text.contains(unassessed_line(examined.name, failure)) }
     }
   }
+}
+
+fn unassessed_list(locations: [Location]) -> Text {
+  claim lists_every_failure(result, locations)
 
   var lines = ""
   for at, examined in locations {
-    invariant every done in locations[..at] {
-      if done.verdict is :unassessed(failures) {
-        every failure in failures { lines.contains(unassessed_line(done.name, failure)) }
-      }
-    }
+    invariant lists_every_failure(lines, locations[..at])
 
     if examined.verdict is :unassessed(failures) {
       lines.add(unassessed_lines(examined.name, failures))
@@ -192,11 +192,7 @@ pub fn whole(locations: [Location], width: BinWidth) -> Text {
   }
 
   // **Every location is there, as unassessed or in the ranking.**
-  claim every examined in locations {
-    if examined.verdict is :unassessed(failures) {
-      every failure in failures { result.contains(unassessed_line(examined.name, failure)) }
-    }
-  }
+  claim lists_every_failure(result, locations)
 
   claim any ranking.rank(ranked) returned places {
     identical(ranked, locations) and (places.is_empty() or shows_places(result, places))
@@ -250,11 +246,7 @@ pub fn short(locations: [Location], width: BinWidth, last_rank: Int) -> Text {
   }
 
   // **Every location is there, as unassessed, in the table or as lower priority.**
-  claim every examined in locations {
-    if examined.verdict is :unassessed(failures) {
-      every failure in failures { result.contains(unassessed_line(examined.name, failure)) }
-    }
-  }
+  claim lists_every_failure(result, locations)
 
   claim any ranking.rank(ranked) returned places {
     identical(ranked, locations) and shows_top(result, places, last_rank)
