@@ -1,8 +1,8 @@
 // Reads a gauge's record, a line at a time. README.md gives the layout.
-import decimal
 import io
+import ./rounding { parse_stress }
 import ./skips { Skips }
-import ./units { Millihertz, Stress, Thousandths, kpa_per_mpa, max_stress }
+import ./units { Millihertz, Stress, Thousandths }
 
 // A damaged file may have no line break for gigabytes, and a line is held in memory until it ends.
 const max_line_bytes = 1_000_000
@@ -57,29 +57,6 @@ fn Parser.ignores(self, line: [u8]) -> Bool {
 fn parse_sample_rate(line: [u8]) -> Millihertz? {
   hertz = try Thousandths.read(try value_of(line, "hertz:"))
   Millihertz.of(hertz.units)
-}
-
-// Whether a number of MPa that's close to halfway between two kilopascals is less than that. Its
-// decimals from the fourth on are 49…, 50… or just 5.
-fn is_below_half(mpa: decimal.Written) -> Bool {
-  (digits, scale) = mpa.significant()
-  from_fourth = digits[digits.size + scale + 3..]
-  if mpa.is_negative { from_fourth > "5" } else { from_fourth < "5" }
-}
-
-// Rounds to the nearest kilopascal, and a half to the greater. A float is quick, and is out by
-// under 1e-8 kPa for any stress, so the digits are only needed close to a half.
-fn parse_stress(line: [u8]) -> Stress? {
-  kpa = (try line.to_float()) * F64(kpa_per_mpa)
-  lower = try kpa.floor().to_int(-max_stress - 1, max_stress)
-  past_half = kpa - F64(lower) - 0.5
-  rounds_down = if past_half.abs() > 1e-6 {
-    past_half < 0.0
-  } else {
-    is_below_half(try decimal.split(try line.utf8()))
-  }
-
-  Stress.of(lower + Int(not rounds_down))
 }
 
 fn Parser.refusal(self, problem: Problem) -> BadRecord {
