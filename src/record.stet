@@ -7,7 +7,7 @@ import ./units { Millihertz, Stress, Thousandths }
 // A damaged file may have no line break for gigabytes, and a line is held in memory until it ends.
 const max_line_bytes = 1_000_000
 
-// A spreadsheet writes these in place of a number, so among the samples they aren't comments.
+// A spreadsheet writes these in place of a number.
 const spreadsheet_errors: List<Text> = [
   "#N/A", "#DIV/0!", "#VALUE!", "#REF!", "#NAME?", "#NUM!", "#NULL!",
 ]
@@ -49,9 +49,13 @@ type Parser {
 // Returns the value in a line such as `curve: plate`.
 fn value_of(line: [u8], label: Str) -> Str? { (try line.strip_prefix(label)).trim().utf8() }
 
-fn Parser.ignores(self, line: [u8]) -> Bool {
-  if not line.starts_with("#") { return line.is_empty() }
-  not (@expected is :sample_or_end and spreadsheet_errors.any(error => line == error.bytes))
+// Among the samples, a spreadsheet's error is a sample too, although it begins with `#`.
+fn Parser.is_error_sample(self, line: [u8]) -> Bool {
+  @expected is :sample_or_end and spreadsheet_errors.any(error => line == error.bytes)
+}
+
+fn Parser.is_blank_or_comment(self, line: [u8]) -> Bool {
+  line.is_empty() or (line.starts_with("#") and not @is_error_sample(line))
 }
 
 fn parse_sample_rate(line: [u8]) -> Millihertz? {
@@ -97,7 +101,7 @@ fn Parser.add_sample(edit self, line: [u8]) {
 fn Parser.add_line(edit self, raw_line: [u8]) {
   @line_number += 1
   line = raw_line.trim()
-  if @ignores(line) { return }
+  if @is_blank_or_comment(line) { return }
 
   match @expected {
     :curve => {
@@ -122,7 +126,7 @@ fn Parser.add_line(edit self, raw_line: [u8]) {
 
 fn Parser.finish(take self) -> List<Piece> {
   if @expected is not :nothing { fail @refusal(:no_end) }
-  if @skips.go_past(@sample_count) { fail BadSkips.go_past(@sample_count) }
+  if @skips.has_any_after(@sample_count) { fail BadSkips.go_past(@sample_count) }
   if @pieces.is_empty() { fail BadSkips.leave_nothing }
   take @pieces
 }
@@ -132,7 +136,7 @@ fn Parser.would_skip(self, start: [u8]) -> Bool {
   line = start.trim()
   @expected is :sample_or_end
     and @skips.has(@sample_count + 1)
-    and not @ignores(line)
+    and not @is_blank_or_comment(line)
     and not line.starts_with("end:")
 }
 
@@ -156,11 +160,15 @@ fn Parser.next_line(self, edit reader: io.Reader) -> List<u8>? {
   }
 }
 
+// Without skips, the whole record is one piece.
 pub fn load_pieces(path: Path, take skips: Skips) -> List<Piece> {
   claim if succeeds { not result.is_empty() }
 
   var parser = Parser { skips }, reader = io.reader(path)
-  while parser.skips.go_past(parser.sample_count) and parser.next_line(edit reader) is some(line) {
+
+  // While a skipped sample may still come, its line may be too long for `each_line`.
+  while parser.skips.has_any_after(parser.sample_count) {
+    line = parser.next_line(edit reader) else break
     parser.add_line(line)
   }
 

@@ -69,7 +69,7 @@ pub fn Skips.has(self, sample: Size) -> Bool {
   begun > 0 and not is_at_most(@merged[begun - 1].last, sample - 1)
 }
 
-pub fn Skips.go_past(self, sample: Size) -> Bool {
+pub fn Skips.has_any_after(self, sample: Size) -> Bool {
   claim result == any skip in @merged { skip.last.value() > sample }
 
   @merged.last() is some(skip) and not is_at_most(skip.last, sample)

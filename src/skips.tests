@@ -18,7 +18,7 @@ test "a skip's numbers may be too large for an Int" {
   ])
 
   expect listed(skips) == "5-92233720368547758070"
-  expect not skips.has(4) and skips.has(5) and skips.go_past(1 << 56)
+  expect not skips.has(4) and skips.has(5) and skips.has_any_after(1 << 56)
 }
 
 type Sample = Int where 1 <= it <= 40
@@ -29,6 +29,6 @@ test "a sample is skipped just when a skip that was given has it" (given: List<(
   skips = skips_of(pairs)
   for sample in 1..50 {
     expect skips.has(sample) == pairs.any(((first, last)) => first <= sample <= last)
-    expect skips.go_past(sample) == pairs.any(((_, last)) => last > sample)
+    expect skips.has_any_after(sample) == pairs.any(((_, last)) => last > sample)
   }
 }
