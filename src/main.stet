@@ -6,7 +6,7 @@ import settings
 import ./legacy { Legacy }
 import ./location { Location }
 import ./report
-import ./survey { BadSurvey, NoLocation, Plan }
+import ./survey { Plan }
 import ./units { BinWidth, kpa_per_mpa }
 
 type Tenths = Decimal(1)
@@ -30,6 +30,72 @@ Options is cli.Cli {
   survey as "--survey FILE",
   bin_width as "--bin-width MPA",
   worst as "--worst N"
+}
+
+// **The old module is only called where its crash is caught.**
+claim never uses Legacy except [legacy.rainflow, legacy.damage_per_cycle]
+
+// **Files are only opened in the two ways that scenes/opened_files.tests watches.**
+claim never uses files except [
+  settings.read_file,
+  io.reader,
+  io.Reader.each_line,
+  io.Reader.read_line,
+  io.Reader.fill,
+]
+
+fn main() -> u8 {
+  // **Every name reaches the report as one location,** and that's all that's printed. **The exit
+  // code is 0 just when all were assessed,** whichever report is asked for.
+  claim cli.read<Options> failed
+    or (load_survey failed and result == 2 and io.write_stdout never called)
+    or (io.write_stdout failed and result == 3)
+    or any cli.read<Options> returned options {
+      any report_on(locations, width, worst) returned text {
+        width == options.bin_width.units * 100
+          and worst == options.worst
+          and (if options.survey is none {
+            are_of_files(locations, options.records, width)
+          } else {
+            any load_survey returned plans { are_of_plans(locations, plans, width) }
+          })
+          and io.printed() == text.bytes
+          and result
+            == if locations.any(examined => examined.verdict is :unassessed(_)) { 1 } else { 0 }
+      }
+    }
+
+  options = read_options() catch e { return cli.report(e) }
+  width = BinWidth(options.bin_width.units * kpa_per_mpa / 10)
+  locations = if options.survey is some(file) {
+    plans = load_survey() catch refusal { return io.report(2, "rainflow: {refusal.message(file)}") }
+    locations_of_plans(plans, width)
+  } else {
+    locations_of_files(options.records, width)
+  }
+
+  io.write_stdout(report_on(locations, width, options.worst)) catch e {
+    return io.report(3, "rainflow: the report is incomplete: {e}")
+  }
+
+  if locations.all(examined => examined.verdict is :assessed(_)) { 0 } else { 1 }
+}
+
+// Only an option's last value is read, so a second --survey would lose the first one's locations.
+// If there's a survey, the command line is therefore read again, refusing any repeated option.
+fn read_options() -> Options {
+  options = cli.read<Options>("rainflow")
+  if options.survey is none { options } else { cli.read<Options>("rainflow", reject_repeats: true) }
+}
+
+// A survey's names can only become paths inside `settings.load`. Its closure may not capture
+// anything, so it has to fetch the survey's own name from the command line.
+fn load_survey() -> List<Plan> {
+  settings.load(() => {
+    given = (cli.given<Options>().survey) catch _ { none }
+    file = given else panic("main has accepted this command line, and seen --survey in it")
+    survey.load(file.path())
+  })
 }
 
 spec fn first_mention(files: [cli.File], name: Str) -> Int {
@@ -79,17 +145,6 @@ fn locations_of_files(files: [cli.File], width: BinWidth) -> List<Location> {
   locations
 }
 
-fn load_survey() -> List<Plan> {
-  // A second --survey would otherwise take the first's place, and lose its locations.
-  _ = cli.read<Options>("rainflow", reject_repeats: true)
-
-  settings.load(() => {
-    options = cli.given<Options>() catch _ { panic("the command line has just been read") }
-    file = options.survey else panic("main has seen --survey")
-    survey.load(file.path())
-  })
-}
-
 // Whether there's one location for each in the survey, in its order.
 spec fn are_of_plans(locations: [Location], plans: [Plan], width: BinWidth) -> Bool {
   locations.size == plans.size and every i, plan in plans {
@@ -129,62 +184,4 @@ fn report_on(locations: [Location], width: BinWidth, worst: LastRank?) -> Text {
   } else {
     report.whole(locations, width)
   }
-}
-
-// **The old module is only called where its crash is caught.**
-claim never uses Legacy except [legacy.rainflow, legacy.damage_per_cycle]
-
-// **Files are only opened in the two ways that scenes/opened_files.tests watches.**
-claim never uses files except [
-  settings.read_file,
-  io.reader,
-  io.Reader.each_line,
-  io.Reader.read_line,
-  io.Reader.fill,
-]
-
-fn main() -> u8 {
-  // **Every name reaches the report as one location,** and that's all that's printed. **The exit
-  // code is 0 just when all were assessed,** whichever report is asked for.
-  claim cli.read<Options> failed
-    or (load_survey failed and result == 2 and io.write_stdout never called)
-    or (io.write_stdout failed and result == 3)
-    or any cli.read<Options> returned options {
-      any report_on(locations, width, worst) returned text {
-        width == options.bin_width.units * 100
-          and worst == options.worst
-          and (if options.survey is none {
-            are_of_files(locations, options.records, width)
-          } else {
-            any load_survey returned plans { are_of_plans(locations, plans, width) }
-          })
-          and io.printed() == text.bytes
-          and result
-            == if locations.any(examined => examined.verdict is :unassessed(_)) { 1 } else { 0 }
-      }
-    }
-
-  options = cli.read<Options>("rainflow") catch e { return cli.report(e) }
-  width = BinWidth(options.bin_width.units * kpa_per_mpa / 10)
-  locations = if options.survey is some(file) {
-    plans = load_survey() catch e {
-      return match e {
-        cli.Error(error) => cli.report(error)
-        io.Error(error) => io.report(2, "rainflow: can't read {error}")
-        BadSurvey(bad) =>
-          io.report(2, "rainflow: {file}: line {bad.line_number}: {bad.problem.message}")
-        NoLocation(_) => io.report(2, "rainflow: {file}: the survey has no location")
-      }
-    }
-
-    locations_of_plans(plans, width)
-  } else {
-    locations_of_files(options.records, width)
-  }
-
-  io.write_stdout(report_on(locations, width, options.worst)) catch e {
-    return io.report(3, "rainflow: the report is incomplete: {e}")
-  }
-
-  if locations.all(examined => examined.verdict is :assessed(_)) { 0 } else { 1 }
 }

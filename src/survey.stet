@@ -1,5 +1,7 @@
 // Reads a survey, which lists each location's records and their skips. README.md gives the layout.
 import big { Integer, Nat }
+import cli
+import io
 import settings
 import system
 import ./skips { Skip }
@@ -22,7 +24,18 @@ pub table Problem   | message: LogLine {
 }
 
 pub data BadSurvey { line_number: Int, problem: Problem }
-pub data NoLocation {}
+data NoLocation {}
+
+// Why a survey can't be used.
+pub type Refusal = unreadable(io.Error) | bad_line(BadSurvey) | no_location
+
+pub fn Refusal.message(self, file: cli.File) -> LogLine {
+  match self {
+    :unreadable(error) => "can't read {error}"
+    :bad_line(bad) => "{file}: line {bad.line_number}: {bad.problem.message}"
+    :no_location => "{file}: the survey has no location"
+  }
+}
 
 type Parser {
   line_number: Int = 0,
@@ -111,6 +124,13 @@ fn path_text(survey_name: Str, record_name: Str) -> Text {
 }
 
 // Call this inside `settings.load`, which is what lets the program read the files that are named.
+// It fails with a Refusal.
 pub fn load(path: Path) -> List<Plan> {
-  parse(settings.read_file(path), name => Path.read(path_text(path.display(), name)))
+  contents = settings.read_file(path) catch e { fail Refusal.unreadable(e) }
+  parse(contents, name => Path.read(path_text(path.display(), name))) catch e {
+    fail match e {
+      BadSurvey(bad) => Refusal.bad_line(bad)
+      NoLocation(_) => Refusal.no_location
+    }
+  }
 }
