@@ -89,6 +89,11 @@ pub fn of_file(name: Str, path: Path, width: BinWidth) -> Location {
 
   // **An unreadable record never passes for a healthy one.**
   claim if result.verdict is :assessed(_) { record.load_pieces returned _ }
+  claim if record.load_pieces failed {
+    result.lines.is_empty()
+      and result.verdict is :unassessed([failure])
+      and failure.record_name is none
+  }
 
   // **The lines and the verdict are those of the record in this file,** so all that `assess` claims
   // holds of the location.
